@@ -1,0 +1,73 @@
+// One string, and the rule that a muted one feeds nothing back.
+import ./overtone { Overtone, Pressure, Rate, grows_by_the_rule }
+import ./pitch { StringIndex }
+import ./setup { Setup, overtone_count }
+
+pub type GuitarString {
+  pub readonly overtones: List<Overtone>,
+  pub readonly is_muted: Bool = false,
+}
+  claim @overtones.size == overtone_count
+  claim if @is_muted {
+    every overtone in @overtones { overtone.is_still() }
+  }
+
+pub fn GuitarString.new(string: StringIndex, setup: Setup, rate: Rate) -> GuitarString {
+  GuitarString {
+    overtones: List.filled_by(overtone_count, i => Overtone(setup.voice(string, i), rate)),
+  }
+}
+
+// Whether a string kept the rules through one sample.
+pub spec fn keeps_the_rules(
+  before: GuitarString,
+  after: GuitarString,
+  returning: Pressure,
+) -> Bool {
+  if before.is_muted { return identical(after, before) }
+  not after.is_muted and every i in 0..overtone_count {
+    grows_by_the_rule(before.overtones[i], after.overtones[i], returning)
+  }
+}
+
+// Moves on by one sample, and returns what the string gives the pickup.
+pub fn GuitarString.advance(edit self, returning: Pressure) -> F64 {
+  claim keeps_the_rules(old self, self, returning)
+  claim if @is_muted { result == 0.0 }
+
+  if @is_muted { return 0.0 }
+  var signal = 0.0
+  for edit overtone in @overtones {
+    overtone.advance(returning)
+    signal += overtone.signal()
+  }
+
+  signal
+}
+
+pub fn GuitarString.set_muted(edit self, is_muted: Bool) {
+  claim @is_muted == is_muted
+  claim if not is_muted { identical(@overtones, old @overtones) }
+
+  if is_muted {
+    for edit overtone in @overtones { overtone.stop() }
+  }
+
+  @is_muted = is_muted
+}
+
+// Sets the string ringing, as if it had been pulled aside near the bridge.
+pub fn GuitarString.strike(edit self, strength: F64) {
+  require strength.abs() <= 1.0
+
+  claim @is_muted == old @is_muted
+
+  if @is_muted { return }
+  for i, edit overtone in @overtones { overtone.displace(strength / F64(i + 1)) }
+}
+
+pub fn GuitarString.retune(edit self, string: StringIndex, setup: Setup, rate: Rate) {
+  claim @is_muted == old @is_muted
+
+  for i, edit overtone in @overtones { overtone.retune(setup.voice(string, i), rate) }
+}

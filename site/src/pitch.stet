@@ -1,0 +1,33 @@
+// Notes, and the ways to tune the six strings.
+
+// A MIDI note number, where 69 is the A at 440 Hz.
+pub data Note { key number: Int }
+
+const note_names: List<Text> = ["C", "C♯", "D", "D♯", "E", "F", "F♯", "G", "G♯", "A", "A♯", "B"]
+
+pub fn Note.nearest(hertz: F64) -> Note {
+  Note { number: (69.0 + 12.0 * (hertz / 440.0).log2()).round().to_int_clamped(0, 127) }
+}
+
+pub fn Note.hertz(self) -> F64 { 440.0 * (F64(@number - 69) / 12.0).exp2() }
+
+pub fn Note.name(self) -> Text {
+  "{note_names[@number.floor_mod(12)]}{@number.floor_div(12) - 1}"
+}
+
+// A note has the same color in every octave, and E is amber.
+pub fn Note.hue(self) -> Int { (@number * 30 + 278).floor_mod(360) }
+
+pub const string_count = 6
+
+// The thinnest string comes first, as guitarists count them.
+pub type StringIndex = Int where 0 <= it < string_count
+
+pub table Tuning | label: Str | notes: [Int; 6] {
+  standard       | "Standard" | [64, 59, 55, 50, 45, 40]
+  open_g         | "Open G"   | [62, 59, 55, 50, 43, 38]
+  dadgad         | "DADGAD"   | [62, 57, 55, 50, 45, 38]
+  e_minor        | "E minor"  | [64, 59, 55, 52, 47, 40]
+}
+
+pub fn Tuning.open_note(self, string: StringIndex) -> Note { Note { number: @notes[string] } }
