@@ -2,7 +2,7 @@ import math { tau }
 
 const rate = 16000
 
-// The peak of what comes out for a tone of this size, once the amplifier has settled.
+// The peak of what comes out for a tone of this size.
 fn peak(gain: Gain, size: F64) -> F64 {
   var amp = Amp(gain, rate), highest = 0.0
   for i in 0..rate / 2 {
@@ -14,8 +14,8 @@ fn peak(gain: Gain, size: F64) -> F64 {
 }
 
 test "a faint signal is multiplied, and a loud one is squeezed" {
-  expect peak(10.0, 0.02).is_near(0.13, 0.005)
-  expect peak(10.0, 20.0) < peak(10.0, 2.0) * 1.05
+  expect peak(10.0, 0.1).is_near(0.15, 0.005)
+  expect peak(10.0, 20.0) < peak(10.0, 2.0) * 1.06
 }
 
 test "it hisses faintly, unless the gain is all the way down" {

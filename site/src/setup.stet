@@ -33,15 +33,16 @@ pub fn Setup.note(self, string: StringIndex, overtone: OvertoneIndex) -> Note {
 pub fn Setup.voice(self, string: StringIndex, overtone: OvertoneIndex) -> Voice {
   hertz = @hertz(string, overtone)
   lobes = F64(overtone + 1)
+  damping = 1.6 + 0.009 * hertz
   Voice {
     hertz,
-    damping: 2.2 + 0.003 * hertz,
-    sensitivity: 9.0 * body_response(hertz),
+    damping,
+    sensitivity: 9.5 * damping * body_response(hertz),
     pickup: (pi * lobes * @pickup.place).sin() / lobes.pow(0.3),
   }
 }
 
 // A solid body passes the middle of the range to its strings best.
 fn body_response(hertz: F64) -> F64 {
-  1.0 / ((520.0 / hertz).hypot(1.0) * (hertz / 2500.0).hypot(1.0))
+  1.0 / ((580.0 / hertz).hypot(1.0) * (hertz / 950.0).hypot(1.0))
 }

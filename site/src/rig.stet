@@ -1,0 +1,113 @@
+// The whole loop: strings, amplifier, air, and strings again. This runs on the audio thread.
+import ./air { Air, Pose }
+import ./amp { Amp, Gain }
+import ./body { Body }
+import ./guitar { Guitar, Strike }
+import ./overtone { Rate }
+import ./pitch { string_count }
+import ./setup { Setup }
+import ./speakers { Speakers, Volume, ceiling }
+
+// All that the player decides.
+pub data Controls {
+  is_on: Bool = false,
+  pose: Pose = Pose { distance: 1.0, degrees: 0.0 },
+  gain: Gain = 7.0,
+  volume: Volume = 50,
+  setup: Setup = Setup {},
+  muted: [Bool; 6] = [false; 6],
+}
+
+// Everything that can hold a sound.
+type Circuit { guitar: Guitar, body: Body, amp: Amp, air: Air, speakers: Speakers, setup: Setup }
+
+fn Circuit.new(controls: Controls, rate: Rate) -> Circuit {
+  Circuit {
+    guitar: Guitar(controls.setup, rate),
+    body: Body(rate),
+    amp: Amp(controls.gain, rate),
+    air: Air(controls.pose, rate),
+    speakers: Speakers(controls.volume, rate),
+    setup: controls.setup,
+  }
+}
+
+fn Circuit.follow(edit self, controls: Controls, rate: Rate) {
+  claim every i in 0..string_count { @guitar.strings[i].is_muted == controls.muted[i] }
+
+  if controls.setup != @setup {
+    @setup = controls.setup
+    @guitar.retune(controls.setup, rate)
+  }
+
+  for i in 0..string_count { @guitar.set_muted(i, controls.muted[i]) }
+  @amp.set_gain(controls.gain)
+  @air.move_guitar(controls.pose)
+  @speakers.set_volume(controls.volume)
+}
+
+// Goes once round the loop, and returns a sample for each ear.
+fn Circuit.advance(edit self) -> (F32, F32) {
+  claim F64(result.0).abs() <= ceiling and F64(result.1).abs() <= ceiling
+  claim every i in 0..string_count {
+    @guitar.strings[i].is_muted == old @guitar.strings[i].is_muted
+  }
+
+  sample = @amp.amplify(@guitar.advance(@body.pass_on(@air.returning())))
+  @air.send(sample)
+  @speakers.play(sample)
+}
+
+// A rig that's off has no circuit, so nothing is left to ring when it's next switched on.
+pub type Rig { rate: Rate, circuit: Circuit? = none }
+
+pub fn Rig.new(rate: Rate) -> Rig {
+  claim not result.is_on()
+
+  Rig { rate }
+}
+
+pub fn Rig.is_on(self) -> Bool { @circuit is not none }
+pub fn Rig.guitar(self) -> read Guitar? { @circuit?.guitar }
+
+pub spec fn Rig.mutes(self, muted: [Bool; 6]) -> Bool {
+  circuit = @circuit else return true
+  every i in 0..string_count { circuit.guitar.strings[i].is_muted == muted[i] }
+}
+
+// Takes the player's latest controls, and whatever they've struck since the last call.
+pub fn Rig.follow(edit self, controls: Controls, strikes: [Strike]) {
+  claim @is_on() == controls.is_on
+  claim if not controls.is_on { identical(self, Rig(old @rate)) }
+  claim @mutes(controls.muted)
+
+  if not controls.is_on {
+    @circuit = none
+    return
+  }
+
+  var circuit = @circuit.take() else Circuit(controls, @rate)
+  circuit.follow(controls, @rate)
+  for strike in strikes { circuit.guitar.strike(strike) }
+  @circuit = circuit
+}
+
+// Makes a block of sound, in which the left ear's samples alternate with the right's.
+pub fn Rig.fill(edit self, edit block: [F32]) {
+  claim every sample in block { F64(sample).abs() <= ceiling }
+  claim if not old @is_on() {
+    every sample in block { sample == 0.0 }
+  }
+
+  claim @is_on() == old @is_on()
+  claim every muted: [Bool; 6] { @mutes(muted) == old @mutes(muted) }
+
+  block.fill(0.0)
+  if edit @circuit is some(circuit) {
+    for frame in 0..block.size / 2 {
+      (left, right) = circuit.advance()
+      block[2 * frame] = left
+      block[2 * frame + 1] = right
+    }
+  }
+}

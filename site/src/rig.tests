@@ -1,0 +1,82 @@
+import ./playing { at, peak, play, rate, strongest_hertz, tapped }
+
+// What's heard three seconds after a tap, by when the tap itself has died away.
+fn settled(controls: Controls) -> List<F64> {
+  var rig = tapped(controls)
+  _ = play(edit rig, 3s)
+  play(edit rig, 100ms)
+}
+
+const howling = 0.05
+const hushed = 0.002
+
+// Sound comes back in step after a whole number of wavelengths. D5's is 0.58 m, A4's is 0.78 m,
+// and B5's is 0.35 m.
+test "the howl is an overtone whose wavelength fits the distance" {
+  expect strongest_hertz(settled(at(0.58))) is 585..=590
+  expect strongest_hertz(settled(at(0.78))) == 440
+  expect strongest_hertz(settled(at(0.7))) == 990
+}
+
+test "with its back turned, the guitar howls where half a wavelength is left over" {
+  expect strongest_hertz(settled(at(0.39, degrees: 180.0))) == 440
+  expect strongest_hertz(settled(at(0.29, degrees: 180.0))) is 585..=590
+}
+
+test "a tap dies away if too little comes back" {
+  expect peak(settled(at(1.04))) > howling
+  expect peak(settled(Controls { ..at(1.04), gain: 1.0 })) < hushed
+  expect peak(settled(at(1.04, degrees: 90.0))) < hushed
+}
+
+test "a howl grows out of the hiss, with no tap" {
+  var rig = Rig(rate)
+  rig.follow(at(1.04), [])
+  expect peak(play(edit rig, 50ms)) < hushed
+  expect peak(play(edit rig, 2s)) > howling
+}
+
+test "muting the strings that howl lets another take over, and muting them all ends it" {
+  // The G string alone has no E. Its fifth overtone, at 980 Hz, fits three times into 1.04 m.
+  only_g = Controls { ..at(1.04), gain: 11.0, muted: [true, true, false, true, true, true] }
+  expect strongest_hertz(settled(only_g)) == 980
+  expect peak(settled(Controls { ..at(1.04), gain: 11.0, muted: [true; 6] })) < hushed
+}
+
+test "retuning changes a howl that has already begun" {
+  // Open G lowers the top string from E to D, and 0.55 m suits the octave of either.
+  top_string = Controls { ..at(0.55), muted: [false, true, true, true, true, true] }
+  var rig = tapped(top_string)
+  _ = play(edit rig, 2s)
+  expect strongest_hertz(play(edit rig, 100ms)) == 660
+  rig.follow(Controls { ..top_string, setup: Setup { tuning: :open_g } }, [])
+  _ = play(edit rig, 2s)
+  expect strongest_hertz(play(edit rig, 100ms)) is 585..=590
+}
+
+test "the volume doesn't change what the strings do" {
+  var loud = tapped(at(0.8)), quiet = tapped(Controls { ..at(0.8), volume: 10 })
+  expect peak(play(edit loud, 500ms)) > 20.0 * peak(play(edit quiet, 500ms))
+  expect loud.guitar() == quiet.guitar()
+}
+
+test "silence is complete at once, and nothing of the howl comes back afterward" {
+  var rig = tapped(at(1.04))
+  expect peak(play(edit rig, 2s)) > howling
+  rig.follow(Controls {}, [:tap])
+  expect peak(play(edit rig, 100ms)) == 0.0
+  rig.follow(at(1.04), [])
+  expect peak(play(edit rig, 50ms)) < hushed
+}
+
+test "the worst that a player can do, at any rate, is loud but under the ceiling" {
+  var rig = Rig(each(8000, 44100, 96000)), block = List.filled(2048, F32(0.0)), highest = 0.0
+  for i in 0..40 {
+    controls = Controls { ..at(if i % 2 == 0 { 0.25 } else { 2.25 }), gain: 11.0, volume: 100 }
+    rig.follow(controls, List.filled(20, Strike.pluck(i % 6)))
+    rig.fill(edit block)
+    highest = max(highest, peak(block.map(sample => F64(sample))))
+  }
+
+  expect 0.4 < highest <= 0.5
+}
