@@ -5,6 +5,7 @@ import ./body { Body }
 import ./guitar { Guitar, Strike }
 import ./overtone { Rate }
 import ./pitch { string_count }
+import ./reading { Reading }
 import ./setup { Setup }
 import ./speakers { Speakers, Volume, ceiling }
 
@@ -68,7 +69,11 @@ pub fn Rig.new(rate: Rate) -> Rig {
 }
 
 pub fn Rig.is_on(self) -> Bool { @circuit is not none }
-pub fn Rig.guitar(self) -> read Guitar? { @circuit?.guitar }
+
+pub fn Rig.reading(self) -> Reading? {
+  circuit = try @circuit
+  Reading.of(circuit.guitar, circuit.setup)
+}
 
 pub spec fn Rig.mutes(self, muted: [Bool; 6]) -> Bool {
   circuit = @circuit else return true

@@ -57,7 +57,7 @@ test "retuning changes a howl that has already begun" {
 test "the volume doesn't change what the strings do" {
   var loud = tapped(at(0.8)), quiet = tapped(Controls { ..at(0.8), volume: 10 })
   expect peak(play(edit loud, 500ms)) > 20.0 * peak(play(edit quiet, 500ms))
-  expect loud.guitar() == quiet.guitar()
+  expect loud.reading() == quiet.reading()
 }
 
 test "silence is complete at once, and nothing of the howl comes back afterward" {

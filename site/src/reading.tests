@@ -1,0 +1,49 @@
+import ./playing { at, play, tapped }
+import ./rig { Controls, Rig }
+
+fn read_after(edit rig: Rig, time: Duration) -> Reading {
+  _ = play(edit rig, time)
+  rig.reading() else panic("the rig is on")
+}
+
+fn activities(reading: Reading) -> Text {
+  reading.strings.map(string => string.lead().activity.name).join(" ")
+}
+
+// A4 is the D string's third overtone and the A string's fourth. The top string has no A4, and is
+// only stirred by the E6 that the amplifier's distortion adds.
+test "the strings that share the howl's note are the ones that feed themselves" {
+  var rig = tapped(at(0.78))
+  reading = read_after(edit rig, 3s)
+  expect activities(reading) == "following still still feeding feeding still"
+  expect reading.howl()?.note.name() == "A4"
+  expect reading.strings[3].overtones.find_where(overtone => overtone.activity == :feeding) == 2
+  expect reading.strings[4].overtones.find_where(overtone => overtone.activity == :feeding) == 3
+}
+
+test "a string that merely rings is fading, however loud it is" {
+  var rig = Rig(playing.rate)
+  rig.follow(at(0.78, degrees: 90.0), [:pluck(5)])
+  reading = read_after(edit rig, 100ms)
+  expect activities(reading) == "still still still still still fading"
+  expect reading.howl() is none and reading.strings[5].lead().note.name() == "E2"
+}
+
+test "a howl that's turned away from the amplifier is soon seen to be fading" {
+  var rig = tapped(at(0.78))
+  _ = play(edit rig, 3s)
+  rig.follow(at(0.78, degrees: 90.0), [])
+  expect activities(read_after(edit rig, 250ms)) == "still still still fading fading still"
+}
+
+test "a muted string is shown as muted, and its partner howls on" {
+  var rig = tapped(at(0.78))
+  _ = play(edit rig, 3s)
+  rig.follow(Controls { ..at(0.78), muted: [false, false, false, false, true, false] }, [])
+  expect activities(read_after(edit rig, 200ms)) == "still still still feeding muted still"
+}
+
+test "at rest there's no howl" {
+  reading = Reading.at_rest(Setup {}, [true, false, false, false, false, false])
+  expect activities(reading) == "muted still still still still still" and reading.howl() is none
+}
