@@ -1,0 +1,125 @@
+// How the guitar moves. Its strap hangs from a hook that slides along a rail, and it swings toward
+// the amplifier and twists about the strap.
+import math { tau }
+import ./air { Distance, Pose, farthest, nearest }
+
+// Where the hook can be, in meters from the amplifier.
+pub const rail_start = 0.5
+pub const rail_end = 1.9
+pub type Hook = F64 where rail_start <= it <= rail_end
+
+// How far the guitar can swing from under its hook, in meters.
+pub const reach = 0.35
+
+// A strap winds only half a turn either way.
+pub type Degrees = F64 where -180.0 <= it <= 180.0
+
+// Something that's pulled back to zero, and overshoots.
+data Sway { offset: F64 = 0.0, speed: F64 = 0.0 }
+
+// `period` is the seconds that a whole swing takes, and `drag` is how fast it's slowed.
+data Spring { period: F64, drag: F64 }
+
+// These are slower than a real strap, so that each overtone has time to bloom.
+const swinging = Spring { period: 4.6, drag: 0.4 }
+const twisting = Spring { period: 6.2, drag: 0.5 }
+const steadied = Spring { period: 1.0, drag: 12.0 }
+
+fn Sway.advance(edit self, seconds: F64, spring: Spring, lean: F64) {
+  stiffness = (tau / spring.period).powi(2)
+  @speed += (stiffness * (lean - @offset) - spring.drag * @speed) * seconds
+  @offset += @speed * seconds
+}
+
+fn Sway.stop_at(edit self, low: F64, high: F64) {
+  if not (low <= @offset <= high) { self = Sway { offset: @offset.clamp(low, high) } }
+}
+
+pub type Hanging {
+  // Where the player has put the hook and turned the strap. The guitar glides there.
+  pub hook: Hook = 0.8,
+  pub turn: Degrees = 0.0,
+  pub is_fan_on: Bool = true,
+  pub readonly hook_now: F64 = 0.8,
+  turn_now: F64 = 0.0,
+  swing: Sway = Sway {},
+  twist: Sway = Sway {},
+  // Where a hand is holding it, in meters from the amplifier.
+  hand: Distance? = none,
+  is_steadied: Bool = false,
+  fan_seconds: F64 = 0.0,
+}
+
+pub fn Hanging.new() -> Hanging { Hanging {} }
+
+pub fn Hanging.pose(self) -> Pose {
+  Pose {
+    distance: (@hook_now + @swing.offset).clamp(nearest, farthest),
+    degrees: @turn_now + @twist.offset,
+  }
+}
+
+// Moves on by a frame. The fan shares the amplifier's plug, so it blows only while there's power.
+pub fn Hanging.advance(edit self, seconds: F64, has_power: Bool) {
+  require 0.0 < seconds <= 0.1
+
+  glide = 1.0 - (-9.0 * seconds).exp()
+  before = @hook_now + @swing.offset
+  @hook_now += (@hook - @hook_now) * glide
+  @turn_now += (@turn - @turn_now) * glide
+
+  is_blowing = @is_fan_on and has_power
+  if is_blowing { @fan_seconds += seconds }
+  (push, spin) = if is_blowing { draft(@fan_seconds) } else { (0.0, 0.0) }
+  is_calm = @is_steadied and not is_blowing
+  @twist.advance(seconds, if is_calm { steadied } else { twisting }, spin)
+
+  if @hand is some(hand) {
+    // The swing remembers the hand's speed, so that the guitar can be thrown.
+    @swing.speed += ((hand - before) / seconds - @swing.speed) * glide
+    @swing.offset = hand - @hook_now
+  } else {
+    @swing.advance(seconds, if is_calm { steadied } else { swinging }, push)
+    @swing.stop_at(max(-reach, nearest - @hook_now), reach)
+  }
+}
+
+// How far the fan's draft leans the guitar, in meters, and turns it, in degrees. The periods have
+// no common measure, so it never quite repeats.
+fn draft(seconds: F64) -> (F64, F64) {
+  (
+    0.15 * (tau * seconds / 17.3).sin() + 0.06 * (tau * seconds / 7.7).sin(),
+    20.0 * (tau * seconds / 13.1).sin(),
+  )
+}
+
+// Holds the guitar at a distance. Pulling it further than it can swing drags the hook along.
+pub fn Hanging.hold(edit self, distance: F64) {
+  require distance.is_finite()
+
+  hand = distance.clamp(nearest, farthest)
+  @hand = hand
+  @hook = @hook.clamp(hand - reach, hand + reach).clamp(rail_start, rail_end)
+  @is_steadied = false
+}
+
+const fastest_throw = 0.6
+
+pub fn Hanging.let_go(edit self) {
+  @hand = none
+  @swing.speed = @swing.speed.clamp(-fastest_throw, fastest_throw)
+}
+
+// Gives it a shove, the way that it's already going.
+pub fn Hanging.shove(edit self) {
+  @is_steadied = false
+  @swing.speed = if @swing.speed < 0.0 { -0.42 } else { 0.42 }
+  @twist.speed = if @twist.speed < 0.0 { -25.0 } else { 25.0 }
+}
+
+// Brings it to a standstill under a new place for the hook.
+pub fn Hanging.park(edit self, hook: Hook) {
+  @hook = hook
+  @is_fan_on = false
+  @is_steadied = true
+}
