@@ -1,0 +1,65 @@
+// The six strings, close up: how each is moving, which overtones are alive in it, and its mute.
+import icons { Icon }
+import ./pitch { StringIndex }
+import ./reading { OvertoneReading, StringReading }
+import ./session
+import ./waves
+
+pub view Board() {
+  <section class="board" aria-label="Strings">
+    <div class="board-head" aria-hidden="true">
+      <span>"Mute"</span>
+      <span>"Strings " <small>"click one to pluck it"</small></span>
+      <span class="wide-only">"Overtones"</span>
+    </div>
+    <ol>
+      for i, string in session.reading.strings key i { <StringRow index={i} string={string}/> }
+    </ol>
+  </section>
+}
+
+view StringRow(index: StringIndex, string: StringReading) {
+  live lead = string.lead()
+  live is_muted = session.muted[index]
+
+  <li class="string is-{@lead.activity.name}" style.--hue={@lead.note.hue()}>
+    <button
+      class="mute"
+      aria-label="Mute string {index + 1}"
+      aria-pressed={@is_muted}
+      on.click={session.toggle_mute(index)}
+    >
+      <Icon name={if @is_muted { icons.volume_x } else { icons.volume_2 }}/>
+      {session.setup.tuning.open_note(index).name()}
+    </button>
+    <button
+      class="plain wire"
+      aria-label="Pluck string {index + 1}"
+      disabled={@is_muted or not session.is_on}
+      on.click={session.strike(:pluck(index))}
+    >
+      <svg viewBox="0 -14 480 28" preserveAspectRatio="none" aria-hidden="true">
+        <path class="blur" d={waves.blur(string, 480.0, 13.0)}/>
+        <path class="core" d="M0 0H480" stroke-width={1.0 + 0.4 * F64(index)}/>
+      </svg>
+    </button>
+    <div class="lamps wide-only" aria-hidden="true">
+      for i, overtone in string.overtones key i { <Lamp overtone={overtone}/> }
+    </div>
+    <span class="activity">
+      {@lead.activity.label}
+      if @lead.activity == :feeding { " " <b>{@lead.note.name()}</b> }
+    </span>
+  </li>
+}
+
+view Lamp(overtone: OvertoneReading) {
+  <span
+    class="lamp"
+    class.is-lit={overtone.activity == :feeding}
+    style.--hue={overtone.note.hue()}
+    style.--level={min(overtone.level, 1.0).round_to(2)}
+  >
+    {overtone.note.name()}
+  </span>
+}
