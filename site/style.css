@@ -57,3 +57,17 @@ main {
 
   &:hover { background: #cc3224; }
 }
+
+.studio {
+  display: grid;
+  grid-template-columns: minmax(0, 1fr);
+  gap: 0.75rem;
+}
+
+@media (width >= 66rem) {
+  /* The picture's height follows its width, so this keeps the strings on the screen below it. */
+  main { max-width: clamp(66rem, (100dvh - 21rem) * 2.04 + 21.5rem, 110rem); }
+  .studio { grid-template: auto 1fr / minmax(0, 1fr) 18.75rem; }
+  .panel { grid-area: 1 / 2 / span 2; }
+  .board { align-self: start; }
+}

@@ -2,7 +2,7 @@
 import ./overtone { Pressure, Rate }
 
 // In meters a second.
-const speed_of_sound = 343.0
+pub const speed_of_sound = 343.0
 
 // Meters from the loudspeaker to the guitar.
 pub const nearest = 0.25

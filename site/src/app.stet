@@ -1,8 +1,10 @@
 // An electric guitar that hangs in front of its amplifier, and howls.
 import icons { Icon }
 import ./board { Board }
+import ./panel { Panel }
 import ./player { Audio, BrowserAudio }
 import ./session
+import ./stage { Stage }
 
 with Audio = BrowserAudio {}
 
@@ -20,9 +22,10 @@ view Page() {
         "This browser wouldn't play the sound, so you can only watch the strings."
       </p>
     }
-    if not session.is_on {
-      <button class="primary" on.click={player.switch_on()}>"Switch on"</button>
-    }
-    <Board/>
+    <div class="studio">
+      <Stage/>
+      <Board/>
+      <Panel/>
+    </div>
   </main>
 }

@@ -37,17 +37,17 @@ fn Sway.stop_at(edit self, low: F64, high: F64) {
 
 pub type Hanging {
   // Where the player has put the hook and turned the strap. The guitar glides there.
-  pub hook: Hook = 0.8,
-  pub turn: Degrees = 0.0,
+  pub hook: Hook = 1.15,
+  pub turn: Degrees = 15.0,
   pub is_fan_on: Bool = true,
-  pub readonly hook_now: F64 = 0.8,
-  turn_now: F64 = 0.0,
+  pub readonly hook_now: F64 = 1.15,
+  turn_now: F64 = 15.0,
   swing: Sway = Sway {},
   twist: Sway = Sway {},
   // Where a hand is holding it, in meters from the amplifier.
   hand: Distance? = none,
   is_steadied: Bool = false,
-  fan_seconds: F64 = 0.0,
+  pub readonly fan_seconds: F64 = 0.0,
 }
 
 pub fn Hanging.new() -> Hanging { Hanging {} }
@@ -88,7 +88,7 @@ pub fn Hanging.advance(edit self, seconds: F64, has_power: Bool) {
 // no common measure, so it never quite repeats.
 fn draft(seconds: F64) -> (F64, F64) {
   (
-    0.15 * (tau * seconds / 17.3).sin() + 0.06 * (tau * seconds / 7.7).sin(),
+    0.23 * (tau * seconds / 17.3).sin() + 0.04 * (tau * seconds / 8.7).sin(),
     20.0 * (tau * seconds / 13.1).sin(),
   )
 }

@@ -1,3 +1,5 @@
+fn at_80_centimeters() -> Hanging { Hanging { hook: 0.8, hook_now: 0.8 } }
+
 // The distance in each frame, for this many seconds.
 fn watch(edit hanging: Hanging, seconds: Int, has_power: Bool = false) -> List<F64> {
   var distances = List<F64>()
@@ -12,7 +14,7 @@ fn watch(edit hanging: Hanging, seconds: Int, has_power: Bool = false) -> List<F
 fn spread(distances: [F64]) -> F64 { (distances.max() else 0.0) - (distances.min() else 0.0) }
 
 test "pulled aside and let go, it swings past its hook and comes to rest under it" {
-  var hanging = Hanging()
+  var hanging = at_80_centimeters()
   hanging.hold(1.1)
   expect watch(edit hanging, 2).all(distance => distance.is_near(1.1, 1e-9))
   hanging.let_go()
@@ -22,7 +24,7 @@ test "pulled aside and let go, it swings past its hook and comes to rest under i
 }
 
 test "a long pull drags the hook, as far as the rail goes" {
-  var hanging = Hanging()
+  var hanging = at_80_centimeters()
   hanging.hold(1.6)
   expect hanging.hook.is_near(1.25, 1e-9)
   hanging.hold(99.0)
@@ -32,7 +34,7 @@ test "a long pull drags the hook, as far as the rail goes" {
 }
 
 test "a throw carries on the way that the hand was going" {
-  var hanging = Hanging()
+  var hanging = at_80_centimeters()
   for i in 1..=10 {
     hanging.hold(0.8 + F64(i) * 0.01)
     hanging.advance(0.02, false)
@@ -43,19 +45,19 @@ test "a throw carries on the way that the hand was going" {
 }
 
 test "the fan keeps it swaying, but only with power" {
-  var hanging = Hanging()
+  var hanging = at_80_centimeters()
   expect spread(watch(edit hanging, 20)) == 0.0
   _ = watch(edit hanging, 60, has_power: true)
-  expect 0.3 < spread(watch(edit hanging, 20, has_power: true)) < 0.6
+  expect 0.4 < spread(watch(edit hanging, 30, has_power: true)) < 0.7
 }
 
 test "parking stops a swing within two seconds, and a shove starts one again" {
-  var hanging = Hanging()
+  var hanging = at_80_centimeters()
   hanging.shove()
   _ = watch(edit hanging, 1, has_power: true)
   hanging.park(1.5)
   _ = watch(edit hanging, 2, has_power: true)
-  expect hanging.pose().distance.is_near(1.5, 0.002) and hanging.pose().degrees.abs() < 0.1
+  expect hanging.pose().distance.is_near(1.5, 0.002) and hanging.pose().degrees.is_near(15.0, 0.1)
   hanging.shove()
   expect spread(watch(edit hanging, 5, has_power: true)) > 0.35
 }
@@ -63,7 +65,7 @@ test "parking stops a swing within two seconds, and a shove starts one again" {
 type Move = hold(i16) | let_go | shove | park(Bool) | fan | frame(u8)
 
 test "however it's handled, it settles under its hook once it's left alone" (moves: List<Move>) {
-  var hanging = Hanging()
+  var hanging = at_80_centimeters()
   for move in moves {
     match move {
       :hold(centimeters) => hanging.hold(F64(centimeters) / 100.0)

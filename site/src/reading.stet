@@ -70,3 +70,14 @@ pub fn Reading.howl(self) -> OvertoneReading? {
   leads = @strings.map(string => string.lead())
   leads.filter(lead => lead.activity == :feeding).max_by(lead => lead.level)
 }
+
+// The notes that are sounding, loudest first, each with the overtone that's strongest in it.
+pub fn Reading.chord(self) -> List<OvertoneReading> {
+  var chord = List<OvertoneReading>()
+  overtones = @strings.flat_map(string => string.overtones)
+  for overtone in overtones.filter(it => it.level >= audible_level).sorted_by(it => -it.level) {
+    if not chord.any(other => other.note == overtone.note) { chord.push(overtone) }
+  }
+
+  chord
+}

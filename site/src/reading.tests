@@ -47,3 +47,12 @@ test "at rest there's no howl" {
   reading = Reading.at_rest(Setup {}, [true, false, false, false, false, false])
   expect activities(reading) == "muted still still still still still" and reading.howl() is none
 }
+
+test "a chord has each sounding note once, loudest first" {
+  var reading = Reading.at_rest(Setup {}, [false; 6])
+  reading.strings[3].overtones[2].level = 0.4
+  reading.strings[4].overtones[3].level = 0.5
+  reading.strings[1].overtones[1].level = 0.7
+  reading.strings[2].overtones[0].level = 0.01
+  expect reading.chord().map(it => "{it.note.name()} {it.level}") == ["B4 0.7", "A4 0.5"]
+}

@@ -1,11 +1,11 @@
 // What the player has chosen, and what the strings were last heard to do.
 import ./amp { Gain }
 import ./guitar { Strike }
-import ./hanging { Hanging }
-import ./pitch { StringIndex }
+import ./hanging { Hanging, rail_end, rail_start }
+import ./pitch { StringIndex, Tuning }
 import ./reading { Reading }
 import ./rig { Controls }
-import ./setup { Setup }
+import ./setup { Pickup, Setup }
 import ./speakers { Volume }
 
 const defaults = Controls {}
@@ -16,6 +16,9 @@ pub var volume: Volume = defaults.volume
 pub var setup: Setup = defaults.setup
 pub var muted: [Bool; 6] = defaults.muted
 pub var hanging = Hanging()
+
+// How long the amplifier has been on, for the things that are drawn in motion.
+pub var seconds = 0.0
 
 // These wait here until the rig collects them.
 var strikes: List<Strike> = []
@@ -59,13 +62,24 @@ pub fn hear(take reading: Reading?) {
 }
 
 pub fn toggle_mute(string: StringIndex) { @muted[string] = not @muted[string] }
+pub fn set_gain(value: Gain) { @gain = value }
+pub fn set_volume(value: Volume) { @volume = value }
+pub fn set_tuning(tuning: Tuning) { @setup.tuning = tuning }
+pub fn set_pickup(pickup: Pickup) { @setup.pickup = pickup }
+
+pub fn slide_to(meters: F64) { @hanging.hook = meters.clamp(rail_start, rail_end) }
+pub fn turn_to(degrees: F64) { @hanging.turn = degrees.clamp(-180.0, 180.0) }
+pub fn toggle_fan() { @hanging.is_fan_on = not @hanging.is_fan_on }
+pub fn shove() { @hanging.shove() }
 
 task sway {
   var last_frame = await Window.next_frame()
   loop {
     now = await Window.next_frame()
-    @hanging.advance((now - last_frame).clamp(1.0, 100.0) / 1000.0, @is_on)
+    elapsed = (now - last_frame).clamp(1.0, 100.0) / 1000.0
     last_frame = now
+    @hanging.advance(elapsed, @is_on)
+    if @is_on { @seconds += elapsed }
   }
 }
 

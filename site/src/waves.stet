@@ -1,5 +1,5 @@
-// The shapes of a vibrating string, as SVG paths that run along the x axis.
-import math { pi }
+// The shapes of a vibrating string and of its sound, as SVG paths that run along the x axis.
+import math { pi, tau }
 import ./reading { StringReading }
 
 const points = 48
@@ -10,6 +10,19 @@ pub fn blur(string: StringReading, length: F64, height: F64) -> Text {
   var path = "M0 0"
   for i, reach in reaches { path.add(line_to(length * F64(i) / F64(points), -reach)) }
   for i, reach in reverse reaches { path.add(line_to(length * F64(i) / F64(points), reach)) }
+  path
+}
+
+// A sound on its way from the loudspeaker. `cycles` is how many have left it so far.
+pub fn ripple(length: F64, wavelength: F64, height: F64, cycles: F64) -> Text {
+  var path = "M0 0"
+  for i in 0..=2 * points {
+    along = F64(i) / F64(2 * points)
+    taper = (pi * along).sin().abs().sqrt()
+    x = length * along
+    path.add(line_to(x, height * taper * (tau * (x / wavelength - cycles)).sin()))
+  }
+
   path
 }
 

@@ -1,0 +1,25 @@
+/* The slices keep their outline when they're edge on, which fills the gaps between them. */
+.edge path {
+  stroke-width: 3px;
+  stroke-linejoin: round;
+  vector-effect: non-scaling-stroke;
+}
+
+.strap {
+  fill: none;
+  stroke-linejoin: round;
+}
+
+.coil { fill: #d6c9aa; }
+.coil.is-chosen { fill: #2a2220; }
+
+.core { stroke: #d8d4cc; }
+.blur { fill: #d8d4cc55; }
+.is-muted .core { stroke: #5a4a42; }
+.is-feeding .core { stroke: white; }
+
+.is-feeding .blur {
+  fill: hsl(var(--hue) 100% 62% / 0.75);
+  stroke: hsl(var(--hue) 100% 62% / 0.25);
+  stroke-width: 4;
+}
