@@ -106,7 +106,7 @@ pub fn Hanging.hold(edit self, distance: F64) {
 const fastest_throw = 0.6
 
 pub fn Hanging.let_go(edit self) {
-  @hand = none
+  if @hand.take() is none { return }
   @swing.speed = @swing.speed.clamp(-fastest_throw, fastest_throw)
 }
 

@@ -19,6 +19,7 @@ pub var hanging = Hanging()
 
 // How long the amplifier has been on, for the things that are drawn in motion.
 pub var seconds = 0.0
+pub var taps = 0
 
 // These wait here until the rig collects them.
 var strikes: List<Strike> = []
@@ -51,7 +52,9 @@ pub fn silence() {
 }
 
 pub fn strike(strike: Strike) {
-  if @is_on { @strikes.push(strike) }
+  if not @is_on { return }
+  @strikes.push(strike)
+  if strike == :tap { @taps += 1 }
 }
 
 pub fn collect_strikes() -> List<Strike> { replace(edit @strikes, []) }
@@ -70,6 +73,8 @@ pub fn set_pickup(pickup: Pickup) { @setup.pickup = pickup }
 pub fn slide_to(meters: F64) { @hanging.hook = meters.clamp(rail_start, rail_end) }
 pub fn turn_to(degrees: F64) { @hanging.turn = degrees.clamp(-180.0, 180.0) }
 pub fn toggle_fan() { @hanging.is_fan_on = not @hanging.is_fan_on }
+pub fn hold(meters: F64) { @hanging.hold(meters) }
+pub fn let_go() { @hanging.let_go() }
 pub fn shove() { @hanging.shove() }
 
 task sway {

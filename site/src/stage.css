@@ -7,6 +7,47 @@
   display: block;
   width: 100%;
   border-radius: 0.75rem;
+  touch-action: pan-y;
+  user-select: none;
+}
+
+.guitar { cursor: grab; }
+.hook,
+.ring { cursor: ew-resize; }
+.is-dragging .guitar { cursor: grabbing; }
+
+/* These make the handles easier to hit than what's drawn of them. */
+.grip { fill: transparent; }
+
+.track {
+  fill: #0005;
+  stroke: #cdb27a77;
+  stroke-width: 1.5;
+}
+
+.bead { fill: #cdb27a; }
+.ring:hover .track { stroke: #ffdf9e; }
+.ring:hover .bead,
+.hook:hover rect { fill: #ffdf9e; }
+
+.ring text {
+  fill: #cdb27a;
+  font-size: 13px;
+  text-anchor: middle;
+}
+
+.knock {
+  fill: none;
+  stroke: var(--cream);
+  stroke-width: 2;
+  opacity: 0;
+  pointer-events: none;
+  animation: knock 0.5s ease-out;
+}
+
+@keyframes knock {
+  from { opacity: 0.8; scale: 0.3; }
+  to { scale: 1.8; }
 }
 
 .glow { stop-color: hsl(var(--hue) 90% 55%); }
@@ -53,6 +94,7 @@
   top: 3.5cqw;
   left: 3.5cqw;
   width: 29cqw;
+  pointer-events: none;
 }
 
 .caption p {
@@ -66,6 +108,7 @@
   min-height: 2.75rem;
   padding-inline: 1.25rem;
   font-size: 1.05rem;
+  pointer-events: auto;
 }
 
 .howl b {

@@ -2,6 +2,7 @@
 import icons { Icon }
 import ./air { speed_of_sound }
 import ./guitar_picture { GuitarPicture }
+import ./hands
 import ./hanging { rail_end, rail_start }
 import ./player
 import ./reading { OvertoneReading }
@@ -23,6 +24,10 @@ pub view Stage() {
       viewBox="0 0 {scene.width} {scene.height}"
       role="img"
       aria-label="A guitar hanging in front of its amplifier"
+      class.is-dragging={hands.is_dragging}
+      on.pointermove={hands.drag(event)}
+      on.pointerup={hands.release(event)}
+      on.pointercancel={hands.cancel(event)}
     >
       <Room/>
       for overtone in @chord[..min(@chord.size, most_notes_drawn)] key overtone.note.number {
@@ -31,13 +36,20 @@ pub view Stage() {
       <Amplifier is_on={session.is_on} gain={session.gain} loudness={@loudness}/>
       <Lead/>
       <Fan spin={session.hanging.fan_seconds}/>
-      <ellipse cx={@guitar.x} cy="404" rx="58" ry="7" fill="#0005"/>
-      <g class="guitar" transform={@guitar.transform()}>
+      <TurningRing/>
+      <g
+        class="guitar"
+        transform={@guitar.transform()}
+        on.pointerdown={hands.press(:body, event)}
+        on.pointermove={}
+      >
+        <ellipse class="grip" cy="-20" rx="62" ry="100"/>
         <GuitarPicture
           yaw={scene.yaw(session.pose)}
           reading={session.reading}
           pickup={session.setup.pickup}
         />
+        if session.is_on { <circle class="knock" key={session.taps} r="60"/> }
       </g>
       <Rail/>
       <Ruler/>
@@ -105,6 +117,23 @@ view Lead() {
   />
 }
 
+// The bead on the ring shows which way the guitar's strings are facing.
+view TurningRing() {
+  live angle = session.pose.degrees.to_radians()
+
+  <g
+    class="ring"
+    transform="translate({@guitar.x} 392)"
+    on.pointerdown={hands.press(:ring, event)}
+    on.pointermove={}
+  >
+    <ellipse class="grip" rx="96" ry="34"/>
+    <ellipse class="track" rx="66" ry="14"/>
+    <text y="4">"‹ turn ›"</text>
+    <circle class="bead" cx={-66.0 * @angle.cos()} cy={14.0 * @angle.sin()} r="7"/>
+  </g>
+}
+
 view Ruler() {
   live milliseconds = 1000.0 * session.pose.distance / speed_of_sound
 
@@ -118,7 +147,13 @@ view Rail() {
     class="rail"
     d="M{scene.x_of(rail_start) - 30.0} 0V{scene.rail_y}H{scene.x_of(rail_end) + 30.0}V0"
   />
-  <g class="hook" transform="translate({scene.x_of(session.hanging.hook_now)} {scene.rail_y})">
+  <g
+    class="hook"
+    transform="translate({scene.x_of(session.hanging.hook_now)} {scene.rail_y})"
+    on.pointerdown={hands.press(:hook, event)}
+    on.pointermove={}
+  >
+    <circle class="grip" r="46"/>
     <rect x="-22" y="-11" width="44" height="22" rx="8"/>
     <path d="M-9-5l-5 5l5 5M9-5l5 5l-5 5"/>
   </g>

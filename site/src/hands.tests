@@ -1,0 +1,108 @@
+import test_tabs { BrowserTab, css, open_tab, wait }
+import ./player { Audio }
+import ./visiting { NoAudio, activities, hanging_still_at, shown }
+
+with test_tabs, Audio = NoAudio {}
+
+// The guitar starts at x = 558 in the picture, where a meter is 280 units.
+const picture = css(".stage > svg")
+
+fn distance(tab: BrowserTab) -> Text { tab.texts(css(".ruler"))[0].first_bytes(6) }
+
+fn pull(tab: BrowserTab, from_x: F64, y: F64, by: F64) {
+  tab.point_at(picture, from_x, y)
+  tab.pointer_down()
+  tab.point_at(picture, from_x + by, y)
+}
+
+fn opened() -> BrowserTab {
+  tab = open_tab("/")
+  tab.set_frame_rate(20)
+  tab
+}
+
+// On, but with no gain, so that only a tap can stir the strings.
+fn listening_for_taps() -> BrowserTab {
+  tab = hanging_still_at("1.15")
+  tab.type("Gain", "0")
+  wait(2s)
+  tab
+}
+
+fn was_tapped(tab: BrowserTab) -> Bool {
+  wait(100ms)
+  activities(tab).has("Fading")
+}
+
+test "the guitar stays where it's held, and swings back when it's let go" {
+  tab = opened()
+  pull(tab, 558.0, 292.0, 70.0)
+  wait(1s)
+  expect distance(tab) == "1.40 m" and shown(tab, "Distance") == "1.15 m"
+  tab.pointer_up()
+  wait(2300ms)
+  expect distance(tab) == "0.99 m"
+}
+
+test "a pull past the edge of the picture stops at the end of the rail" {
+  tab = opened()
+  pull(tab, 558.0, 292.0, 500.0)
+  wait(1s)
+  expect distance(tab) == "2.25 m" and shown(tab, "Distance") == "1.90 m"
+}
+
+test "the hook slides, and the ring turns the guitar round to show its back" {
+  tab = opened()
+  pull(tab, 558.0, 392.0, -100.0)
+  tab.pointer_up()
+  pull(tab, 558.0, 24.0, -140.0)
+  tab.pointer_up()
+  expect tab.count(css(".guitar .wire")) == 6
+  wait(1s)
+  expect distance(tab) == "0.65 m" and shown(tab, "Angle") == "-105°, edge on"
+  expect tab.count(css(".guitar .wire")) == 0
+}
+
+test "a press on the body is a tap, even with a shaky hand, but a drag isn't" {
+  tab = listening_for_taps()
+  pull(tab, 558.0, 392.0, 0.0)
+  tab.pointer_up()
+  pull(tab, 558.0, 292.0, 30.0)
+  tab.point_at(picture, 558.0, 292.0)
+  tab.pointer_up()
+  expect not was_tapped(tab)
+  pull(tab, 558.0, 292.0, 2.0)
+  tab.pointer_up()
+  expect was_tapped(tab)
+}
+
+test "a touch that's interrupted lets go, and isn't a tap" {
+  tab = listening_for_taps()
+  tab.finger_down(picture, 558.0, 292.0)
+  tab.cancel_touch()
+  expect not was_tapped(tab)
+  tab.finger_down(picture, 558.0, 292.0)
+  tab.finger_move(picture, 628.0, 292.0)
+  wait(1s)
+  tab.cancel_touch()
+  wait(2300ms)
+  expect distance(tab) == "0.99 m"
+}
+
+test "a second finger neither takes the guitar nor drops it" {
+  tab = opened()
+  tab.finger_down(picture, 558.0, 292.0)
+  tab.finger_move(picture, 628.0, 292.0)
+  tab.finger_down(picture, 558.0, 24.0, finger: 2)
+  tab.finger_up(finger: 2)
+  wait(2s)
+  expect distance(tab) == "1.40 m"
+}
+
+test "a tap while it's silenced doesn't wake it" {
+  tab = listening_for_taps()
+  tab.click("Silence")
+  pull(tab, 558.0, 292.0, 0.0)
+  tab.pointer_up()
+  expect not was_tapped(tab) and tab.is_visible("Switch on")
+}
