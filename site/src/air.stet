@@ -1,4 +1,5 @@
 // The air between the amplifier and the guitar, which delays the sound and weakens it.
+import math { tau }
 import ./overtone { Pressure, Rate }
 
 // In meters a second.
@@ -28,6 +29,29 @@ fn Path.new(pose: Pose) -> Path {
     // Edge on, the body catches nothing, and from behind it's pushed the opposite way.
     strength: angle.cos() * 2.0 / (1.0 + pose.distance),
   }
+}
+
+// A steady tone, as the part that's in step with some other and the part a quarter cycle behind.
+pub data Phasor { in_step: F64 = 0.0, behind: F64 = 0.0 }
+pub Phasor is vector
+
+// The effect of one stage and then another: their gains multiply, and their delays add.
+pub fn Phasor.then(self, next: Phasor) -> Phasor {
+  Phasor {
+    in_step: @in_step * next.in_step - @behind * next.behind,
+    behind: @in_step * next.behind + @behind * next.in_step,
+  }
+}
+
+// What reaches the guitar of a steady tone from the loudspeaker.
+pub fn Pose.arriving(self, hertz: F64) -> Phasor {
+  path = Path(self)
+  (delayed(hertz, path.to_one_edge) + delayed(hertz, path.to_other_edge)) * (path.strength / 2.0)
+}
+
+fn delayed(hertz: F64, seconds: F64) -> Phasor {
+  angle = tau * hertz * seconds
+  Phasor { in_step: angle.cos(), behind: angle.sin() }
 }
 
 // The pose arrives once a frame, so the path eases toward it over about this many seconds.

@@ -4,8 +4,8 @@ import ./overtone { Pressure, Rate }
 import ./pitch { StringIndex, string_count }
 import ./setup { Setup }
 
-// A tap is a knock on the body, which every string feels.
-pub type Strike = tap | pluck(StringIndex)
+// A tap is a knock on the body, which every string feels. A palm stops them all for an instant.
+pub type Strike = tap | palm | pluck(StringIndex)
 
 const tap_strength = 0.16
 const pluck_strength = 0.9
@@ -41,6 +41,9 @@ pub fn Guitar.strike(edit self, strike: Strike) {
 
   match strike {
     :pluck(string) => @strings[string].strike(pluck_strength)
+    :palm => {
+      for edit string in @strings { string.stop() }
+    }
     :tap => {
       // The body rocks, so the strings on one side go up as those on the other go down.
       for i, edit string in @strings {

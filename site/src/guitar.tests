@@ -13,12 +13,14 @@ fn heard(edit guitar: Guitar) -> List<F64> {
   signal
 }
 
-test "a tap sets every string ringing, and a pluck only one" {
+test "a tap sets every string ringing, a pluck only one, and a palm stops them" {
   var tapped = Guitar(Setup {}, rate), plucked = Guitar(Setup {}, rate)
   tapped.strike(:tap)
   plucked.strike(:pluck(4))
   expect ringing(tapped) == [true, true, true, true, true, true]
   expect ringing(plucked) == [false, false, false, false, true, false]
+  tapped.strike(:palm)
+  expect not ringing(tapped).has(true)
 }
 
 test "a muted string stops, can't be struck, and is still at rest when it's let go" {

@@ -49,11 +49,14 @@ pub fn GuitarString.set_muted(edit self, is_muted: Bool) {
   claim @is_muted == is_muted
   claim if not is_muted { identical(@overtones, old @overtones) }
 
-  if is_muted {
-    for edit overtone in @overtones { overtone.stop() }
-  }
-
+  if is_muted { @stop() }
   @is_muted = is_muted
+}
+
+pub fn GuitarString.stop(edit self) {
+  claim @is_muted == old @is_muted and every overtone in @overtones { overtone.is_still() }
+
+  for edit overtone in @overtones { overtone.stop() }
 }
 
 // Sets the string ringing, as if it had been pulled aside near the bridge.

@@ -1,7 +1,7 @@
 // What the player has chosen, and what the strings were last heard to do.
 import ./amp { Gain }
 import ./guitar { Strike }
-import ./hanging { Hanging, rail_end, rail_start }
+import ./hanging { Hanging, Hook, rail_end, rail_start }
 import ./pitch { StringIndex, Tuning }
 import ./reading { Reading }
 import ./rig { Controls }
@@ -75,6 +75,7 @@ pub fn turn_to(degrees: F64) { @hanging.turn = degrees.clamp(-180.0, 180.0) }
 pub fn toggle_fan() { @hanging.is_fan_on = not @hanging.is_fan_on }
 pub fn hold(meters: F64) { @hanging.hold(meters) }
 pub fn let_go() { @hanging.let_go() }
+pub fn park(hook: Hook) { @hanging.park(hook) }
 pub fn shove() { @hanging.shove() }
 
 task sway {

@@ -9,6 +9,7 @@ import ./reading { OvertoneReading }
 import ./room_picture { Amplifier, Fan, Room }
 import ./scene
 import ./session
+import ./tape { Tape }
 import ./waves
 
 const speaker_y = 322.0
@@ -54,6 +55,7 @@ pub view Stage() {
       <Rail/>
       <Ruler/>
     </svg>
+    <Tape/>
     <div class="caption">
       if session.is_on { <NowPlaying/> } else { <Welcome/> }
     </div>

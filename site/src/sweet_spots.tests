@@ -1,0 +1,48 @@
+import ./pitch { Tuning }
+import ./playing { at, play, tapped }
+import ./rig { Controls, Rig }
+import ./setup { Pickup }
+
+const none_muted = [false; 6]
+
+fn howl_after(edit rig: Rig, time: Duration) -> Text {
+  _ = play(edit rig, time)
+  rig.reading()?.howl()?.note.name() else "nothing"
+}
+
+// Walks the real rig from each mark to the next, starting the strings afresh as the page does, and
+// lists the marks where it howls another note.
+fn wrong_marks(controls: Controls) -> List<Text> {
+  degrees = controls.pose.degrees
+  spots = sweet_spots(controls.setup, controls.muted, controls.gain, degrees)
+  expect spots.size >= 3
+
+  var rig = tapped(controls), wrong = List<Text>()
+  for spot in spots {
+    rig.follow(Controls { ..controls, pose: Pose { distance: spot.hook, degrees } }, [])
+    _ = play(edit rig, 200ms)
+    rig.follow(Controls { ..controls, pose: Pose { distance: spot.hook, degrees } }, [:palm, :tap])
+    heard = howl_after(edit rig, 4s)
+    if heard != spot.note.name() { wrong.push("{heard} for {spot.note.name()} at {spot.hook}") }
+  }
+
+  wrong
+}
+
+test "every mark is right, for each tuning and pickup" {
+  set_time_limit(120s)
+  setup = Setup { tuning: each(Tuning.all), pickup: each(Pickup.all) }
+  expect wrong_marks(Controls { ..at(1.0, degrees: 15.0), setup }) == []
+}
+
+test "every mark is right at other angles, and with strings muted" {
+  set_time_limit(120s)
+  muted = each(none_muted, [true, false, false, true, false, false])
+  expect wrong_marks(Controls { ..at(1.0, degrees: each(-50.0, 180.0)), gain: 10.0, muted }) == []
+}
+
+test "nothing is marked where nothing can howl" {
+  expect sweet_spots(Setup {}, [true; 6], 11.0, 0.0) == []
+  expect sweet_spots(Setup {}, none_muted, 1.0, 0.0) == []
+  expect sweet_spots(Setup {}, none_muted, 11.0, 90.0) == []
+}

@@ -1,0 +1,44 @@
+// Bits of tape on the floor, each of which takes the guitar to where its note howls.
+import ./scene
+import ./session
+import ./sweet_spots { SweetSpot, sweet_spots }
+
+// These change far less often than the rest of the hanging, which changes in every frame.
+live turn = session.hanging.turn
+live parked_at = if session.hanging.is_fan_on { none } else { some(session.hanging.hook) }
+
+live spots = sweet_spots(session.setup, session.muted, session.gain, @turn)
+
+const travel_time = 900ms
+
+action hold_note(spot: SweetSpot) {
+  restart if running
+
+  session.park(spot.hook)
+  await sleep(travel_time)
+
+  // A howl that began elsewhere can hang on against a better one, so that's stopped by hand.
+  if @parked_at == spot.hook and session.howl?.note != spot.note {
+    session.strike(:palm)
+    session.strike(:tap)
+  }
+}
+
+pub view Tape() {
+  <div class="tape" role="group" aria-label="Notes to hold">
+    for i, spot in @spots key i { <Mark spot={spot}/> }
+  </div>
+}
+
+view Mark(spot: SweetSpot) {
+  <button
+    class="plain mark"
+    aria-label="Hold {spot.note.name()} at {spot.hook.to_fixed(2)} m"
+    aria-current={if @parked_at == spot.hook { "true" } else { "false" }}
+    style.--hue={spot.note.hue()}
+    style.--across={scene.x_of(spot.hook) / scene.width}
+    on.click={hold_note(spot)}
+  >
+    {spot.note.name()}
+  </button>
+}

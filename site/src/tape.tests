@@ -1,0 +1,49 @@
+import test_tabs { css, open_tab, wait }
+import ./player { Audio }
+import ./visiting { NoAudio, caption, hanging_still_at, shown, switched_on }
+
+with test_tabs, Audio = NoAudio {}
+
+test "a mark stops the fan and the swinging, and holds its note" {
+  tab = switched_on()
+  tab.click("Swing")
+  wait(1s)
+  tab.click(css(".mark:first-child"))
+  wait(3s)
+  expect tab.name_of(css(".mark[aria-current=true]")) == "Hold D5 at 0.56 m"
+  expect tab.attribute("Fan", "aria-pressed") == "false" and shown(tab, "Distance") == "0.56 m"
+  expect caption(tab) == "D5 588 Hz" and tab.has_text(css(".ruler"), "0.56 m")
+}
+
+// At this mark, an E4 that has already begun would go on.
+test "a mark gets its note even when the last howl would hang on" {
+  tab = hanging_still_at("1.05")
+  tab.type("Angle", "15")
+  tab.click("Neck")
+  wait(4s)
+  expect caption(tab).starts_with("E4")
+  tab.click("Hold D5 at 1.20 m")
+  wait(3s)
+  expect caption(tab) == "D5 588 Hz"
+}
+
+test "Silence on the way to a mark is still silence" {
+  tab = switched_on()
+  tab.click(css(".mark:first-child"))
+  tab.click("Silence")
+  wait(2s)
+  expect tab.is_visible("Switch on") and tab.count(css(".sound")) == 0
+}
+
+test "the marks follow the mutes, the angle and the gain" {
+  tab = open_tab("/")
+  expect tab.texts(css(".mark")).has("A4")
+  tab.click("Mute string 4")
+  tab.click("Mute string 5")
+  expect tab.count(css(".mark")) > 0 and not tab.texts(css(".mark")).has("A4")
+  tab.type("Angle", "90")
+  expect tab.count(css(".mark")) == 0
+  tab.type("Angle", "0")
+  tab.type("Gain", "1")
+  expect tab.count(css(".mark")) == 0
+}
