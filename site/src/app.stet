@@ -1,6 +1,7 @@
 // An electric guitar that hangs in front of its amplifier, and howls.
 import icons { Icon }
 import ./board { Board }
+import ./keys
 import ./panel { Panel }
 import ./player { Audio, BrowserAudio }
 import ./session
@@ -9,10 +10,10 @@ import ./stage { Stage }
 with Audio = BrowserAudio {}
 
 view Page() {
-  <main>
+  <main on.keydown={keys.press(event)}>
     <header class="masthead">
       <h1>"Guitar Near the Amplifier"</h1>
-      <button class="silence" on.click={session.silence()}>
+      <button class="silence" aria-keyshortcuts="Escape" on.click={session.silence()}>
         <Icon name={icons.volume_off}/>
         "Silence"
       </button>

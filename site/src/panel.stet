@@ -1,6 +1,7 @@
 // The controls beside the picture.
 import icons { Icon }
 import ./hanging { rail_end, rail_start }
+import ./keys { Guide }
 import ./pitch { Tuning }
 import ./session
 import ./setup { Pickup }
@@ -9,6 +10,7 @@ pub view Panel() {
   <div class="panel">
     <GuitarControls/>
     <AmpControls/>
+    <Guide/>
   </div>
 }
 

@@ -1,0 +1,68 @@
+// The keyboard's shortcuts, and the guide that lists them.
+import widgets/shortcuts { Command }
+import ./pitch { StringIndex }
+import ./player
+import ./session
+
+type Action = silence | switch_on | tap | swing | fan | slide(F64) | turn(F64) | mute(StringIndex)
+
+// The arrow keys are left to the sliders.
+const commands: List<Command<Action>> = [
+  Command { id: :silence, label: "Silence", keys: "escape" },
+  Command { id: :switch_on, label: "Switch on", keys: "o" },
+  Command { id: :tap, label: "Tap", keys: "t" },
+  Command { id: :swing, label: "Swing", keys: "s" },
+  Command { id: :fan, label: "Fan", keys: "f" },
+  Command { id: :slide(-0.02), label: "Nearer", keys: "a" },
+  Command { id: :slide(0.02), label: "Further", keys: "d" },
+  Command { id: :turn(-5.0), label: "Turn left", keys: "q" },
+  Command { id: :turn(5.0), label: "Turn right", keys: "e" },
+  Command { id: :mute(0), label: "Mute string 1", keys: "1" },
+  Command { id: :mute(1), label: "Mute string 2", keys: "2" },
+  Command { id: :mute(2), label: "Mute string 3", keys: "3" },
+  Command { id: :mute(3), label: "Mute string 4", keys: "4" },
+  Command { id: :mute(4), label: "Mute string 5", keys: "5" },
+  Command { id: :mute(5), label: "Mute string 6", keys: "6" },
+]
+
+var listener = shortcuts.Listener()
+
+pub fn press(event: KeyEvent) {
+  // Escape works whatever other keys are down.
+  if event.key == "Escape" { session.silence() }
+  action = @listener.press(event, commands) else return
+  if event.repeat and action is not (:slide(_) | :turn(_)) { return }
+  match action {
+    :silence => {}
+    :switch_on => if not session.is_on { player.switch_on() }
+    :tap => session.strike(:tap)
+    :swing => session.shove()
+    :fan => session.toggle_fan()
+    :slide(meters) => session.slide_to(session.hanging.hook + meters)
+    :turn(degrees) => session.turn_to(session.hanging.turn + degrees)
+    :mute(string) => session.toggle_mute(string)
+  }
+}
+
+// This isn't a dialog, which would stand between the player and the Silence button.
+pub view Guide() {
+  <section class="guide" aria-label="How to play">
+    <ul>
+      <li><b>"Drag the guitar"</b> " to swing it, or click to tap it."</li>
+      <li><b>"Drag the hook"</b> " to move it, and " <b>"the ring"</b> " to turn it."</li>
+      <li><b>"Click a colored note"</b> " to hold it."</li>
+    </ul>
+    <details>
+      <summary>"Why does it howl?"</summary>
+      <p>
+        "The amp's sound takes a moment to cross the room. If it arrives in step with one of a "
+        "string's overtones, and gives more than that overtone loses, the overtone grows. Move the "
+        "guitar, and a different one falls into step."
+      </p>
+    </details>
+    <details class="wide-only">
+      <summary>"Keys"</summary>
+      <shortcuts.Sheet commands={commands}/>
+    </details>
+  </section>
+}
