@@ -12,6 +12,7 @@
   --dim: #b0a290;
 }
 
+html,
 body {
   background: var(--night);
   color: var(--cream);

@@ -55,3 +55,22 @@ test "each string is labeled with its note and its overtones" {
   expect tab.texts(css(".mute")) == ["E4", "B3", "G3", "D3", "A2", "E2"]
   expect tab.texts(css(".string:last-child .lamp")).join(" ") == "E2 E3 B3 E4 G♯4 B4 D5 E5"
 }
+
+test "on a phone nothing spills out, and Silence stays in reach at the bottom of the page" {
+  tab = switched_on()
+  tab.resize(each(320, 390, 800), 640)
+  expect becomes_true(1s, () => is_howling(tab))
+  expect not tab.overflows_horizontally(css("html"))
+    and not tab.overflows_horizontally(css(".board"))
+  tab.click("Why does it howl?")
+  tab.scroll_by(css(".guide"), 0.0, 2000.0)
+  expect 0.0 <= tab.bounding_box("Silence").y < 20.0
+}
+
+test "random use neither panics nor hangs" {
+  set_time_limit(120s)
+  tab = switched_on()
+  tab.run_random_steps(40)
+  tab.click("Silence")
+  expect not is_howling(tab)
+}

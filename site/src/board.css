@@ -40,8 +40,8 @@ ol {
 
 .string.is-still { --tone: #6f665e; }
 .string.is-muted { --tone: #3a322e; }
-.string.is-following { --tone: hsl(var(--hue) 30% 60%); }
-.string.is-feeding { --tone: hsl(var(--hue) 95% 68%); }
+.string.is-following { --tone: oklch(72% 0.05 var(--hue)); }
+.string.is-feeding { --tone: oklch(80% 0.15 var(--hue)); }
 
 .mute {
   height: 1.8rem;
@@ -93,7 +93,7 @@ ol {
 .lamp {
   flex: 1;
   border-radius: 0.3rem;
-  background: color-mix(in srgb, hsl(var(--hue) 60% 38%) calc(var(--level) * 100%), #29221f);
+  background: color-mix(in srgb, oklch(48% 0.09 var(--hue)) calc(var(--level) * 100%), #29221f);
   color: var(--dim);
   font-size: 0.68rem;
   line-height: 1.4rem;
@@ -101,8 +101,8 @@ ol {
 }
 
 .lamp.is-lit {
-  background: hsl(var(--hue) 95% 70%);
-  box-shadow: 0 0 calc(var(--level) * 0.9rem) hsl(var(--hue) 95% 60% / 0.7);
+  background: oklch(82% 0.14 var(--hue));
+  box-shadow: 0 0 calc(var(--level) * 0.9rem) oklch(75% 0.17 var(--hue) / 0.7);
   color: #1a1210;
   font-weight: 700;
 }
@@ -120,6 +120,8 @@ ol {
 @media (width < 48rem) {
   .board { --columns: 4.2rem minmax(0, 1fr) 7.4rem; }
   .board-head > :nth-child(2) { grid-column: span 2; }
+  .lamps,
+  .lamps-head { display: none; }
   .string { height: 2.6rem; }
   .mute { height: 2.3rem; }
 }

@@ -10,7 +10,7 @@ pub view Board() {
     <div class="board-head" aria-hidden="true">
       <span>"Mute"</span>
       <span>"Strings " <small>"click one to pluck it"</small></span>
-      <span class="wide-only">"Overtones"</span>
+      <span class="lamps-head">"Overtones"</span>
     </div>
     <ol>
       for i, string in session.reading.strings key i { <StringRow index={i} string={string}/> }
@@ -43,7 +43,7 @@ view StringRow(index: StringIndex, string: StringReading) {
         <path class="core" d="M0 0H480" stroke-width={1.0 + 0.4 * F64(index)}/>
       </svg>
     </button>
-    <div class="lamps wide-only" aria-hidden="true">
+    <div class="lamps" aria-hidden="true">
       for i, overtone in string.overtones key i { <Lamp overtone={overtone}/> }
     </div>
     <span class="activity">

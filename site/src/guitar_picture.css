@@ -19,7 +19,7 @@
 .is-feeding .core { stroke: white; }
 
 .is-feeding .blur {
-  fill: hsl(var(--hue) 100% 62% / 0.75);
-  stroke: hsl(var(--hue) 100% 62% / 0.25);
+  fill: oklch(76% 0.18 var(--hue) / 0.75);
+  stroke: oklch(76% 0.18 var(--hue) / 0.25);
   stroke-width: 4;
 }

@@ -49,8 +49,9 @@ pub view Guide() {
   <section class="guide" aria-label="How to play">
     <ul>
       <li><b>"Drag the guitar"</b> " to swing it, or click to tap it."</li>
-      <li><b>"Drag the hook"</b> " to move it, and " <b>"the ring"</b> " to turn it."</li>
-      <li><b>"Click a colored note"</b> " to hold it."</li>
+      <li><b>"Drag the hook"</b> " to slide it along the rail."</li>
+      <li><b>"Drag the ring"</b> " under it to turn it."</li>
+      <li><b>"Click a note"</b> " on a bit of tape to hold it."</li>
     </ul>
     <details>
       <summary>"Why does it howl?"</summary>

@@ -15,8 +15,8 @@ pub fn Note.name(self) -> Text {
   "{note_names[@number.floor_mod(12)]}{@number.floor_div(12) - 1}"
 }
 
-// A note has the same color in every octave, and E is amber.
-pub fn Note.hue(self) -> Int { (@number * 30 + 278).floor_mod(360) }
+// Its hue in OKLCH, which is the same in every octave. E is amber.
+pub fn Note.hue(self) -> Int { (@number * 30 + 310).floor_mod(360) }
 
 pub const string_count = 6
 

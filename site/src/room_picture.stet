@@ -1,6 +1,7 @@
 // The room at night, and the amplifier that stands in it.
 import ./amp { Gain }
 import ./scene
+import ./speakers { Volume }
 
 const floor_y = 366.0
 
@@ -46,7 +47,7 @@ view Window() {
 }
 
 // `loudness` runs from 0 to 1.
-pub view Amplifier(is_on: Bool, gain: Gain, loudness: F64) {
+pub view Amplifier(is_on: Bool, gain: Gain, volume: Volume, loudness: F64) {
   <defs>
     <pattern id="grille" width="5" height="5" patternUnits="userSpaceOnUse">
       <path d="M0 0l5 5M5 0l-5 5" stroke="#b39a6e" stroke-opacity="0.4" stroke-width="0.8"/>
@@ -66,9 +67,8 @@ pub view Amplifier(is_on: Bool, gain: Gain, loudness: F64) {
     <rect width="180" height="196" rx="7" fill="#252020" stroke="#0d0b0b"/>
     <rect x="10" y="10" width="160" height="30" rx="3" fill="#cdb27a"/>
     <circle cx="24" cy="25" r="5" fill="#2a2220"/>
-    <Knob x={54.0} degrees={gain * 300.0 / 11.0 - 150.0}/>
-    <Knob x={86.0} degrees={-20.0}/>
-    <Knob x={118.0} degrees={45.0}/>
+    <Knob x={68.0} share={gain / 11.0}/>
+    <Knob x={108.0} share={F64(volume) / 100.0}/>
     if is_on {
       <circle cx="152" cy="25" r="12" fill="#ff4a2e" opacity="0.35"/>
     }
@@ -88,8 +88,8 @@ pub view Amplifier(is_on: Bool, gain: Gain, loudness: F64) {
   </g>
 }
 
-view Knob(x: F64, degrees: F64) {
-  <g transform="translate({x} 25) rotate({degrees})">
+view Knob(x: F64, share: F64) {
+  <g transform="translate({x} 25) rotate({300.0 * share - 150.0})">
     <circle r="9" fill="#1b1615"/>
     <path d="M0-2v-6" stroke="#f3e6cf" stroke-width="2" stroke-linecap="round"/>
   </g>

@@ -50,7 +50,7 @@
   to { scale: 1.8; }
 }
 
-.glow { stop-color: hsl(var(--hue) 90% 55%); }
+.glow { stop-color: oklch(68% 0.17 var(--hue)); }
 
 .wave,
 .halo,
@@ -63,12 +63,12 @@
 }
 
 .wave {
-  stroke: hsl(var(--hue) 100% 80%);
+  stroke: oklch(90% 0.1 var(--hue));
   stroke-width: 2.5;
 }
 
 .halo {
-  stroke: hsl(var(--hue) 100% 62% / 0.25);
+  stroke: oklch(76% 0.18 var(--hue) / 0.25);
   stroke-width: 11;
 }
 
@@ -89,32 +89,34 @@
   stroke-width: 2;
 }
 
+/* On a phone the caption is a strip under the picture, and otherwise it's written on the wall. */
 .caption {
-  position: absolute;
-  top: 3.5cqw;
-  left: 3.5cqw;
-  width: 29cqw;
-  pointer-events: none;
+  display: flex;
+  align-items: center;
+  justify-content: space-between;
+  gap: 0.75rem;
+  min-height: 4rem;
+  padding-top: 0.4rem;
 }
 
 .caption p {
-  margin: 0 0 1.4cqw;
+  margin: 0;
   font-family: var(--font-heading);
-  font-size: 2.1cqw;
-  line-height: 1.3;
+  font-size: 1rem;
+  line-height: 1.25;
 }
 
 .caption button {
+  flex: none;
   min-height: 2.75rem;
-  padding-inline: 1.25rem;
+  padding-inline: 1.1rem;
   font-size: 1.05rem;
-  pointer-events: auto;
 }
 
 .howl b {
-  display: block;
-  color: hsl(var(--hue) 95% 76%);
-  font-size: 8cqw;
+  margin-right: 0.3rem;
+  color: oklch(85% 0.13 var(--hue));
+  font-size: 2.4rem;
   font-weight: 500;
   line-height: 1.05;
 }
@@ -122,9 +124,45 @@
 .howl.is-quiet,
 .howl.is-quiet b { color: var(--dim); }
 
+@container (width >= 42rem) {
+  .caption {
+    position: absolute;
+    top: 3cqw;
+    left: 3.5cqw;
+    display: block;
+    width: 27cqw;
+    padding: 0;
+    pointer-events: none;
+  }
+
+  .caption p {
+    margin-bottom: 1.4cqw;
+    font-size: 2.1cqw;
+  }
+
+  .caption button { pointer-events: auto; }
+
+  .howl b {
+    display: block;
+    font-size: 8cqw;
+  }
+}
+
 .ruler {
   fill: var(--dim);
   font-size: 14px;
   font-variant-numeric: tabular-nums;
   text-anchor: middle;
+}
+
+@container (width < 42rem) {
+  .stage > svg {
+    width: calc(100% + 2rem);
+    max-width: none;
+    margin-inline: -1rem;
+    border-radius: 0;
+  }
+
+  .ruler { font-size: 26px; }
+  .ring text { font-size: 22px; }
 }

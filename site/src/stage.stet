@@ -34,7 +34,12 @@ pub view Stage() {
       for overtone in @chord[..min(@chord.size, most_notes_drawn)] key overtone.note.number {
         <Sound overtone={overtone}/>
       }
-      <Amplifier is_on={session.is_on} gain={session.gain} loudness={@loudness}/>
+      <Amplifier
+        is_on={session.is_on}
+        gain={session.gain}
+        volume={session.volume}
+        loudness={@loudness}
+      />
       <Lead/>
       <Fan spin={session.hanging.fan_seconds}/>
       <TurningRing/>

@@ -14,7 +14,7 @@
   min-height: 0;
   padding: 0;
   border-radius: 2px;
-  background: hsl(var(--hue) 45% 66%);
+  background: oklch(75% 0.09 var(--hue));
   color: #1a1210;
   font-size: 0.8rem;
   font-weight: 700;
@@ -25,7 +25,7 @@
 .mark:nth-child(even) { rotate: 2deg; }
 
 .mark:hover,
-.mark[aria-current="true"] { background: hsl(var(--hue) 95% 76%); }
+.mark[aria-current="true"] { background: oklch(85% 0.13 var(--hue)); }
 
 .mark[aria-current="true"] { box-shadow: 0 0 0 2px #1a1210, 0 0 0 4px var(--cream); }
 
