@@ -20,15 +20,22 @@ pub fn Guitar.new(setup: Setup, rate: Rate) -> Guitar {
 // Moves on by one sample, and returns what the pickup sends to the amplifier.
 pub fn Guitar.advance(edit self, returning: Pressure) -> F64 {
   claim every i in 0..string_count { keeps_the_rules(old @strings[i], @strings[i], returning) }
+  claim identical(result, @strings.sum(string => string.signal()))
   claim if old @strings.all(string => string.is_muted) { result == 0.0 }
 
   var signal = 0.0
-  for edit string in @strings { signal += string.advance(returning) }
+  for i in 0..string_count {
+    invariant identical(signal, @strings[..i].sum(string => string.signal()))
+
+    signal += @strings[i].advance(returning)
+  }
+
   signal
 }
 
 pub fn Guitar.set_muted(edit self, string: StringIndex, is_muted: Bool) {
   claim @strings[string].is_muted == is_muted
+  claim @strings[string].is_no_louder_than(old @strings[string])
   claim every other in 0..string_count {
     other == string or identical(@strings[other], old @strings[other])
   }
@@ -54,5 +61,7 @@ pub fn Guitar.strike(edit self, strike: Strike) {
 }
 
 pub fn Guitar.retune(edit self, setup: Setup, rate: Rate) {
+  claim every i in 0..string_count { @strings[i].is_no_louder_than(old @strings[i]) }
+
   for i, edit string in @strings { string.retune(i, setup, rate) }
 }

@@ -30,10 +30,19 @@ pub spec fn keeps_the_rules(
   }
 }
 
+pub spec fn GuitarString.is_no_louder_than(self, before: GuitarString) -> Bool {
+  every i in 0..overtone_count { @overtones[i].energy() <= before.overtones[i].energy() }
+}
+
+// What the pickup should hear of it.
+pub spec fn GuitarString.signal(self) -> F64 {
+  if @is_muted { 0.0 } else { @overtones.sum(overtone => overtone.signal()) }
+}
+
 // Moves on by one sample, and returns what the string gives the pickup.
 pub fn GuitarString.advance(edit self, returning: Pressure) -> F64 {
   claim keeps_the_rules(old self, self, returning)
-  claim if @is_muted { result == 0.0 }
+  claim identical(result, @signal()) and if @is_muted { result == 0.0 }
 
   if @is_muted { return 0.0 }
   var signal = 0.0
@@ -46,7 +55,7 @@ pub fn GuitarString.advance(edit self, returning: Pressure) -> F64 {
 }
 
 pub fn GuitarString.set_muted(edit self, is_muted: Bool) {
-  claim @is_muted == is_muted
+  claim @is_muted == is_muted and @is_no_louder_than(old self)
   claim if not is_muted { identical(@overtones, old @overtones) }
 
   if is_muted { @stop() }
@@ -70,7 +79,7 @@ pub fn GuitarString.strike(edit self, strength: F64) {
 }
 
 pub fn GuitarString.retune(edit self, string: StringIndex, setup: Setup, rate: Rate) {
-  claim @is_muted == old @is_muted
+  claim @is_muted == old @is_muted and @is_no_louder_than(old self)
 
   for i, edit overtone in @overtones { overtone.retune(setup.voice(string, i), rate) }
 }

@@ -36,6 +36,9 @@ fn Circuit.new(controls: Controls, rate: Rate) -> Circuit {
 fn Circuit.follow(edit self, controls: Controls, rate: Rate) {
   claim every i in 0..string_count { @guitar.strings[i].is_muted == controls.muted[i] }
 
+  // Moving a control never makes an overtone louder by itself.
+  claim every i in 0..string_count { @guitar.strings[i].is_no_louder_than(old @guitar.strings[i]) }
+
   if controls.setup != @setup {
     @setup = controls.setup
     @guitar.retune(controls.setup, rate)
