@@ -38,6 +38,12 @@ function press(label) {
   return button !== undefined;
 }
 
+function slide(label, value) {
+  const slider = document.querySelector(`input[aria-label=${label}]`);
+  slider.value = value;
+  slider.dispatchEvent(new Event("input", { bubbles: true }));
+}
+
 async function eventually(what, check) {
   const deadline = Date.now() + 20_000;
   while (!(await check())) {
@@ -53,7 +59,7 @@ if (!chromium) {
   process.exit(0);
 }
 
-await withPage(chromium, process.env.SITE, eavesdrop, async (run) => {
+await withPage(chromium, process.env.SITE, eavesdrop, async (run, send) => {
   const hears = (what, test) =>
     eventually(what, async () => {
       const sound = await run(listen);
@@ -69,10 +75,17 @@ await withPage(chromium, process.env.SITE, eavesdrop, async (run) => {
   await hears("it howls", isHowling);
   await eventually("the strings show it", () => run(() => !!document.querySelector(".is-feeding")));
 
+  assert(await run(press, "Hold A4"));
+  await hears("the A4 mark gives 440 Hz", (sound) => isHowling(sound) && Math.abs(sound.hertz - 440) < 6);
+
   await muteAll();
   await hears("six mutes leave only the hiss", ({ peak }) => peak > 0 && peak < 0.002);
   await muteAll();
   await hears("the howl grows back", isHowling);
+
+  await run(slide, "Gain", 11);
+  await run(slide, "Volume", 100);
+  await hears("it's loud at its loudest, but under the ceiling", ({ peak }) => peak > 0.35);
 
   assert(await run(press, "Silence"));
   await hears("Silence leaves nothing at all", ({ peak }) => peak === 0);
@@ -81,4 +94,7 @@ await withPage(chromium, process.env.SITE, eavesdrop, async (run) => {
 
   assert(await run(press, "Switch on"));
   await hears("it howls again", isHowling);
+
+  await send("Input.dispatchKeyEvent", { type: "keyDown", key: "Escape", code: "Escape" });
+  await hears("Escape silences it too", ({ peak }) => peak === 0);
 });

@@ -1,6 +1,6 @@
-import test_tabs { becomes_true, css, open_tab, wait }
+import test_tabs { BrowserTab, becomes_true, css, open_tab, wait }
 import ./player { Audio }
-import ./visiting { NoAudio, activities, switched_on }
+import ./visiting { NoAudio, activities, hanging_still_at, switched_on }
 
 with test_tabs, Audio = NoAudio {}
 
@@ -39,4 +39,48 @@ test "the guitar hangs still until there's power for the fan" {
   tab = open_tab("/")
   wait(1s)
   expect tab.attribute(css(".guitar"), "transform") == "translate(558.0 292.0) rotate(0.00)"
+}
+
+// The heights of a path's points, from a path such as "M0 0L0.0 1.5L10.0 2.5".
+fn heights(tab: BrowserTab, target: Str) -> List<F64> {
+  path = tab.attribute(css(target), "d") else panic("it's a path")
+  points = path.split('L').list()[1..]
+  points.map(point => point.cut(' ').1?.to_float() else panic("a point has two numbers"))
+}
+
+fn peaks(values: [F64]) -> Int {
+  var count = 0, was_high = false
+  top = values.max() else 0.0
+  for value in values {
+    is_high = value > top * 0.6
+    if is_high and not was_high { count += 1 }
+    was_high = is_high
+  }
+
+  count
+}
+
+// A4 is the D string in three lobes, and the A string in four. 1.56 m is two of its wavelengths.
+test "the strings and the sound are drawn in the shapes of the note that's howling" {
+  tab = hanging_still_at("1.56")
+  expect peaks(heights(tab, ".string:nth-child(4) .blur")) == 3
+  expect peaks(heights(tab, ".string:nth-child(5) .blur")) == 4
+  expect heights(tab, ".string:nth-child(3) .blur").all(height => height.abs() < 1.0)
+
+  wave = heights(tab, ".sound .wave")
+  expect wave[12].sign() == wave[60].sign() and wave[12].sign() == -wave[36].sign()
+  expect wave[24].sign() == wave[72].sign() and wave[24].sign() == -wave[48].sign()
+}
+
+test "the amplifier's knobs and the guitar's pickups show what's been chosen" {
+  tab = open_tab("/")
+  tab.type("Gain", "11")
+  tab.type("Volume", "0")
+  tab.click("Neck")
+  expect tab.count(css(`g[transform="translate(68 25) rotate(150)"]`)) == 1
+  expect tab.count(css(`g[transform="translate(108 25) rotate(-150)"]`)) == 1
+
+  // The neck pickup is 22% of the way along a string of 214 units, from a bridge at y = 38.
+  y = tab.attribute(css(".coil.is-chosen"), "y")?.to_float() else 0.0
+  expect (y + 3.5).is_near(-9.08, 0.01)
 }
