@@ -6,13 +6,18 @@ import { writeFileSync } from "node:fs";
 import { setTimeout as sleep } from "node:timers/promises";
 import { findChromium, withPage } from "./support/chromium.mjs";
 
-// This runs in the page, and copies whatever is connected to the loudspeakers into an analyser.
+// This runs in the page. It copies whatever is connected to the loudspeakers into an analyser, and
+// the rig's own output into another.
 function eavesdrop() {
   const connect = AudioNode.prototype.connect;
   AudioNode.prototype.connect = function (target, ...rest) {
     if (target instanceof AudioDestinationNode) {
       window.ear ??= new AnalyserNode(this.context, { fftSize: 8192, smoothingTimeConstant: 0 });
       connect.call(this, window.ear);
+    }
+    if (this instanceof AudioWorkletNode) {
+      window.rigEar ??= new AnalyserNode(this.context);
+      connect.call(this, window.rigEar);
     }
     return connect.call(this, target, ...rest);
   };
@@ -29,6 +34,12 @@ function listen() {
     peak: Math.max(...samples.map(Math.abs)),
     hertz: (spectrum.indexOf(Math.max(...spectrum)) * ear.context.sampleRate) / ear.fftSize,
   };
+}
+
+function isRigSilent() {
+  const samples = new Float32Array(rigEar.fftSize);
+  rigEar.getFloatTimeDomainData(samples);
+  return samples.every((sample) => sample === 0);
 }
 
 function press(label) {
@@ -89,6 +100,7 @@ await withPage(chromium, process.env.SITE, eavesdrop, async (run, send) => {
 
   assert(await run(press, "Silence"));
   await hears("Silence leaves nothing at all", ({ peak }) => peak === 0);
+  await eventually("the rig has stopped, and isn't just turned down", () => run(isRigSilent));
   await sleep(500);
   assert.equal((await run(listen)).peak, 0);
 

@@ -84,3 +84,11 @@ test "the amplifier's knobs and the guitar's pickups show what's been chosen" {
   y = tab.attribute(css(".coil.is-chosen"), "y")?.to_float() else 0.0
   expect (y + 3.5).is_near(-9.08, 0.01)
 }
+
+test "the bead on the ring is on the amplifier's side while the guitar faces it" {
+  tab = open_tab("/")
+  (angle, x) = each(("0", -66.0), ("90", 0.0), ("180", 66.0))
+  tab.type("Angle", angle)
+  wait(1s)
+  expect (tab.attribute(css(".bead"), "cx")?.to_float() else 99.0).is_near(x, 0.5)
+}

@@ -1,4 +1,4 @@
-import test_tabs { css, open_tab, wait }
+import test_tabs { BoundingBox, css, open_tab, wait }
 import ./player { Audio }
 import ./visiting { NoAudio, caption, hanging_still_at, shown, switched_on }
 
@@ -46,4 +46,15 @@ test "the marks follow the mutes, the angle and the gain" {
   tab.type("Angle", "0")
   tab.type("Gain", "1")
   expect tab.count(css(".mark")) == 0
+}
+
+fn middle(box: BoundingBox) -> F64 { box.x + box.width / 2.0 }
+
+test "a mark lies under the place where it takes the guitar" {
+  tab = open_tab("/")
+  tab.set_frame_rate(20)
+  mark = css(".mark:last-child")
+  tab.click(mark)
+  wait(2s)
+  expect middle(tab.bounding_box(mark)).is_near(middle(tab.bounding_box(css(".hook"))), 2.0)
 }
