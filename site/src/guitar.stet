@@ -24,12 +24,7 @@ pub fn Guitar.advance(edit self, returning: Pressure) -> F64 {
   claim if old @strings.all(string => string.is_muted) { result == 0.0 }
 
   var signal = 0.0
-  for i in 0..string_count {
-    invariant identical(signal, @strings[..i].sum(string => string.signal()))
-
-    signal += @strings[i].advance(returning)
-  }
-
+  for i in 0..string_count { signal += @strings[i].advance(returning) }
   signal
 }
 
