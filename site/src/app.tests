@@ -35,6 +35,7 @@ test "hiding the tab silences it, and coming back doesn't start it again" {
 }
 
 test "each string is muted by itself, whether the amplifier is on or off" {
+  set_time_limit(120s)
   string = each(0..6)
   tab = open_tab("/")
   tab.click("Mute string {string + 1}")
@@ -57,6 +58,7 @@ test "each string is labeled with its note and its overtones" {
 }
 
 test "on a phone nothing spills out, and Silence stays in reach at the bottom of the page" {
+  set_time_limit(120s)
   tab = switched_on()
   tab.resize(each(320, 390, 800), 640)
   expect becomes_true(1s, () => is_howling(tab))

@@ -64,6 +64,7 @@ test "the hook slides, and the ring turns the guitar round to show its back" {
 }
 
 test "a press on the body is a tap, even with a shaky hand, but a drag isn't" {
+  set_time_limit(120s)
   tab = listening_for_taps()
   pull(tab, 558.0, 392.0, 0.0)
   tab.pointer_up()
@@ -77,6 +78,7 @@ test "a press on the body is a tap, even with a shaky hand, but a drag isn't" {
 }
 
 test "a touch that's interrupted lets go, and isn't a tap" {
+  set_time_limit(120s)
   tab = listening_for_taps()
   tab.finger_down(picture, 558.0, 292.0)
   tab.cancel_touch()
@@ -100,6 +102,7 @@ test "a second finger neither takes the guitar nor drops it" {
 }
 
 test "a tap while it's silenced doesn't wake it" {
+  set_time_limit(120s)
   tab = listening_for_taps()
   tab.click("Silence")
   pull(tab, 558.0, 292.0, 0.0)

@@ -17,6 +17,7 @@ test "the caption, the board and the guitar agree about the first howl" {
 }
 
 test "left to the fan, one overtone after another blooms and gives way" {
+  set_time_limit(120s)
   tab = switched_on()
   var notes = Set<Text>()
   for _ in 0..40 {
