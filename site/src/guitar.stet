@@ -7,6 +7,17 @@ import ./setup { Setup }
 // A tap is a knock on the body, which every string feels. A palm stops them all for an instant.
 pub type Strike = tap | palm | pluck(StringIndex)
 
+// Whether it sets a string moving, and whether it lands on that string at all.
+pub spec fn Strike.excites(self, string: Int) -> Bool {
+  match self {
+    :tap => true
+    :palm => false
+    :pluck(plucked) => plucked == string
+  }
+}
+
+pub spec fn Strike.touches(self, string: Int) -> Bool { self is :palm or @excites(string) }
+
 const tap_strength = 0.16
 const pluck_strength = 0.9
 
@@ -14,6 +25,8 @@ pub type Guitar { pub readonly strings: List<GuitarString> }
   claim @strings.size == string_count
 
 pub fn Guitar.new(setup: Setup, rate: Rate) -> Guitar {
+  claim every string in result.strings { string.is_still() and not string.is_muted }
+
   Guitar { strings: List.filled_by(string_count, i => GuitarString(i, setup, rate)) }
 }
 
@@ -31,6 +44,10 @@ pub fn Guitar.advance(edit self, returning: Pressure) -> F64 {
 pub fn Guitar.set_muted(edit self, string: StringIndex, is_muted: Bool) {
   claim @strings[string].is_muted == is_muted
   claim @strings[string].is_no_louder_than(old @strings[string])
+  claim if not is_muted {
+    identical(@strings[string].overtones, old @strings[string].overtones)
+  }
+
   claim every other in 0..string_count {
     other == string or identical(@strings[other], old @strings[other])
   }
@@ -40,6 +57,10 @@ pub fn Guitar.set_muted(edit self, string: StringIndex, is_muted: Bool) {
 
 pub fn Guitar.strike(edit self, strike: Strike) {
   claim every i in 0..string_count { @strings[i].is_muted == old @strings[i].is_muted }
+  claim every i in 0..string_count { strike.touches(i) or identical(@strings[i], old @strings[i]) }
+  claim if strike is :palm {
+    every string in @strings { string.is_still() }
+  }
 
   match strike {
     :pluck(string) => @strings[string].strike(pluck_strength)
@@ -52,6 +73,26 @@ pub fn Guitar.strike(edit self, strike: Strike) {
         string.strike(if i < 3 { tap_strength } else { -tap_strength })
       }
     }
+  }
+}
+
+pub fn Guitar.take_strikes(edit self, strikes: [Strike]) {
+  claim @shows_only(strikes, old self)
+
+  for at, strike in strikes {
+    invariant @shows_only(strikes[..at], old self)
+
+    @strike(strike)
+  }
+}
+
+// Whether these strikes account for all that has happened to it.
+pub spec fn Guitar.shows_only(self, strikes: [Strike], before: Guitar) -> Bool {
+  every i in 0..string_count {
+    @strings[i].is_muted == before.strings[i].is_muted
+      and (strikes.any(strike => strike.touches(i)) or identical(@strings[i], before.strings[i]))
+      and (strikes.any(strike => strike.excites(i))
+        or @strings[i].is_no_louder_than(before.strings[i]))
   }
 }
 

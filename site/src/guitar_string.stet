@@ -13,6 +13,8 @@ pub type GuitarString {
   }
 
 pub fn GuitarString.new(string: StringIndex, setup: Setup, rate: Rate) -> GuitarString {
+  claim result.is_still() and not result.is_muted
+
   GuitarString {
     overtones: List.filled_by(overtone_count, i => Overtone(setup.voice(string, i), rate)),
   }
@@ -28,6 +30,10 @@ pub spec fn keeps_the_rules(
   not after.is_muted and every i in 0..overtone_count {
     grows_by_the_rule(before.overtones[i], after.overtones[i], returning)
   }
+}
+
+pub spec fn GuitarString.is_still(self) -> Bool {
+  every overtone in @overtones { overtone.is_still() }
 }
 
 pub spec fn GuitarString.is_no_louder_than(self, before: GuitarString) -> Bool {
@@ -63,7 +69,7 @@ pub fn GuitarString.set_muted(edit self, is_muted: Bool) {
 }
 
 pub fn GuitarString.stop(edit self) {
-  claim @is_muted == old @is_muted and every overtone in @overtones { overtone.is_still() }
+  claim @is_muted == old @is_muted and @is_still()
 
   for edit overtone in @overtones { overtone.stop() }
 }

@@ -4,9 +4,9 @@ import ./amp { Amp, Gain }
 import ./body { Body }
 import ./guitar { Guitar, Strike }
 import ./overtone { Rate }
-import ./pitch { string_count }
+import ./pitch { StringIndex, string_count }
 import ./reading { Reading }
-import ./setup { Setup }
+import ./setup { OvertoneIndex, Setup, overtone_count }
 import ./speakers { Speakers, Volume, ceiling }
 
 // All that the player decides.
@@ -38,6 +38,11 @@ fn Circuit.follow(edit self, controls: Controls, rate: Rate) {
 
   // Moving a control never makes an overtone louder by itself.
   claim every i in 0..string_count { @guitar.strings[i].is_no_louder_than(old @guitar.strings[i]) }
+  claim if controls.setup == old @setup {
+    every i in 0..string_count {
+      controls.muted[i] or identical(@guitar.strings[i].overtones, old @guitar.strings[i].overtones)
+    }
+  }
 
   if controls.setup != @setup {
     @setup = controls.setup
@@ -83,11 +88,42 @@ pub spec fn Rig.mutes(self, muted: [Bool; 6]) -> Bool {
   every i in 0..string_count { circuit.guitar.strings[i].is_muted == muted[i] }
 }
 
+// A rig that's off has no energy.
+pub spec fn Rig.energy(self, string: StringIndex, overtone: OvertoneIndex) -> F64 {
+  circuit = @circuit else return 0.0
+  circuit.guitar.strings[string].overtones[overtone].energy()
+}
+
 // Takes the player's latest controls, and whatever they've struck since the last call.
 pub fn Rig.follow(edit self, controls: Controls, strikes: [Strike]) {
   claim @is_on() == controls.is_on
   claim if not controls.is_on { identical(self, Rig(old @rate)) }
   claim @mutes(controls.muted)
+
+  // Whatever the controls do, only a string that's tapped or plucked gains any energy.
+  claim every i in 0..string_count {
+    strikes.any(strike => strike.excites(i))
+      or every k in 0..overtone_count { @energy(i, k) <= old @energy(i, k) }
+  }
+
+  // The harm: a muted string has no energy to feed back, however it's struck.
+  claim every i in 0..string_count {
+    if controls.muted[i] {
+      every k in 0..overtone_count { @energy(i, k) == 0.0 }
+    }
+  }
+
+  // Short of retuning, an open string that isn't struck rings on exactly as it was, whichever
+  // others are muted or let go.
+  claim if old @circuit is some(before)
+      and @circuit is some(after)
+      and controls.setup == before.setup {
+    every i in 0..string_count {
+      controls.muted[i]
+        or strikes.any(strike => strike.touches(i))
+        or identical(after.guitar.strings[i].overtones, before.guitar.strings[i].overtones)
+    }
+  }
 
   if not controls.is_on {
     @circuit = none
@@ -96,7 +132,7 @@ pub fn Rig.follow(edit self, controls: Controls, strikes: [Strike]) {
 
   var circuit = @circuit.take() else Circuit(controls, @rate)
   circuit.follow(controls, @rate)
-  for strike in strikes { circuit.guitar.strike(strike) }
+  circuit.guitar.take_strikes(strikes)
   @circuit = circuit
 }
 

@@ -54,6 +54,21 @@ test "retuning changes a howl that has already begun" {
   expect strongest_hertz(play(edit rig, 100ms)) is 585..=590
 }
 
+fn moving_after(strikes: [Strike]) -> List<Bool> {
+  var rig = Rig(rate)
+  rig.follow(at(1.0), strikes)
+  reading = rig.reading() else panic("the rig is on")
+  reading.strings.map(string => string.lead().level > 0.0)
+}
+
+// The claims only limit what a strike may do, so a rig that ignored them would keep those.
+test "every strike lands, in the order that it was made" {
+  expect moving_after([]) == [false; 6]
+  expect moving_after([:pluck(0), :pluck(4)]) == [true, false, false, false, true, false]
+  expect moving_after([:palm, :tap]) == [true; 6]
+  expect moving_after([:tap, :palm, :pluck(1)]) == [false, true, false, false, false, false]
+}
+
 test "the volume doesn't change what the strings do" {
   var loud = tapped(at(0.8)), quiet = tapped(Controls { ..at(0.8), volume: 10 })
   expect peak(play(edit loud, 500ms)) > 20.0 * peak(play(edit quiet, 500ms))
