@@ -3,7 +3,8 @@ import ./air { Air, Pose }
 import ./amp { Amp, Gain }
 import ./body { Body }
 import ./guitar { Guitar, Strike }
-import ./overtone { Rate }
+import ./guitar_string { keeps_the_rules }
+import ./overtone { Pressure, Rate }
 import ./pitch { StringIndex, string_count }
 import ./reading { Reading }
 import ./setup { OvertoneIndex, Setup, overtone_count }
@@ -55,8 +56,27 @@ fn Circuit.follow(edit self, controls: Controls, rate: Rate) {
   @speakers.set_volume(controls.volume)
 }
 
+// What shakes the strings in the next sample: the sound in the air, as the body passes it on.
+fn Circuit.returning(self) -> Pressure {
+  var body = copy @body
+  body.pass_on(@air.returning())
+}
+
+// Whether every string kept the rules through one sample, given the sound that really came back.
+spec fn Circuit.follows_from(self, before: Circuit) -> Bool {
+  every i in 0..string_count {
+    keeps_the_rules(before.guitar.strings[i], @guitar.strings[i], before.returning())
+  }
+}
+
 // Goes once round the loop, and returns a sample for each ear.
 fn Circuit.advance(edit self) -> (F32, F32) {
+  claim @follows_from(old self)
+
+  // Nothing but the pickup feeds the amplifier, and nothing but the amplifier feeds the air.
+  claim before Amp.amplify(_, signal) { last Guitar.advance returned signal }
+  claim before Air.send(_, sent) { last Amp.amplify returned sent }
+  claim Amp.amplify.calls.size == 1 and Air.send.calls.size == 1
   claim F64(result.0).abs() <= ceiling and F64(result.1).abs() <= ceiling
   claim every i in 0..string_count {
     @guitar.strings[i].is_muted == old @guitar.strings[i].is_muted
@@ -65,6 +85,17 @@ fn Circuit.advance(edit self) -> (F32, F32) {
   sample = @amp.amplify(@guitar.advance(@body.pass_on(@air.returning())))
   @air.send(sample)
   @speakers.play(sample)
+}
+
+// A claim can't call a function that edits, so this is `advance` on a copy.
+fn Circuit.advanced(self) -> Circuit {
+  var next = copy self
+  _ = next.advance()
+  next
+}
+
+spec fn Circuit.after(self, samples: Int) -> Circuit {
+  if samples <= 0 { self } else { @after(samples - 1).advanced() }
 }
 
 // A rig that's off has no circuit, so nothing is left to ring when it's next switched on.
@@ -146,9 +177,23 @@ pub fn Rig.fill(edit self, edit block: [F32]) {
   claim @is_on() == old @is_on()
   claim every muted: [Bool; 6] { @mutes(muted) == old @mutes(muted) }
 
+  // It goes once round the loop for each pair of samples, and nothing else happens to it.
+  claim if old @circuit is some(start) { identical(@circuit, some(start.after(block.size / 2))) }
+
+  // So every string keeps the rules in every sample of the block.
+  claim if old @circuit is some(start) {
+    every sample in 0..block.size / 2 { start.after(sample + 1).follows_from(start.after(sample)) }
+  }
+
   block.fill(0.0)
   if edit @circuit is some(circuit) {
+    spec start = circuit
     for frame in 0..block.size / 2 {
+      invariant identical(circuit, start.after(frame))
+      invariant every sample in 0..frame {
+        start.after(sample + 1).follows_from(start.after(sample))
+      }
+
       (left, right) = circuit.advance()
       block[2 * frame] = left
       block[2 * frame + 1] = right
