@@ -29,6 +29,7 @@ pub spec fn keeps_the_rules(
   if before.is_muted { return identical(after, before) }
   not after.is_muted and every i in 0..overtone_count {
     grows_by_the_rule(before.overtones[i], after.overtones[i], returning)
+      and if returning == 0.0 { after.overtones[i].energy() <= before.overtones[i].energy() }
   }
 }
 

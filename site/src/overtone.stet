@@ -69,12 +69,17 @@ pub fn Overtone.signal(self) -> F64 { @velocity * @step.pickup }
 
 // The energy that friction takes in the next sample.
 pub fn Overtone.loss(self) -> F64 {
+  // Friction always takes a share, so it never pays for any growth.
+  claim result >= 0.0 and if @energy() >= faintest_energy { result >= 0.000009 * @energy() }
+
   (1.0 - (@step.cos * @step.cos + @step.sin * @step.sin)) * @energy()
 }
 
 // The work that the returning sound does in the next sample. It's negative if the sound pushes
 // against the string's motion.
 pub fn Overtone.reinforcement(self, returning: Pressure) -> F64 {
+  claim if returning == 0.0 { result == 0.0 }
+
   push = returning * @step.push
   push * (2.0 * (@velocity * @step.cos - @position * @step.sin) + push)
 }
@@ -92,9 +97,17 @@ pub spec fn grows_by_the_rule(before: Overtone, after: Overtone, returning: Pres
   after.energy() - before.energy() <= before.reinforcement(returning) - before.loss() + rounding
 }
 
+// Under this energy, an overtone can't meet the frets in the next sample.
+const clear_of_frets = 36.0
+
 // Moves on by one sample.
 pub fn Overtone.advance(edit self, returning: Pressure) {
   claim grows_by_the_rule(old self, self, returning)
+
+  // It gains no less than that either, so the two sums can't be padded to excuse some growth.
+  claim if old @energy() <= clear_of_frets {
+    @energy() - old @energy() >= old @reinforcement(returning) - old @loss() - rounding
+  }
 
   // With nothing coming back, it can't grow at all, even by rounding.
   claim if returning == 0.0 { @energy() <= old @energy() }
@@ -120,6 +133,10 @@ fn moved(x: F64, y: F64, cos: F64, sin: F64, push: F64) -> (F64, F64) {
   spec after = result.0 * result.0 + result.1 * result.1
   spec work = push * (2.0 * (y * cos - x * sin) + push)
   claim after - before <= work - (1.0 - (cos * cos + sin * sin)) * before + rounding
+  claim if before <= clear_of_frets {
+    after - before >= work - (1.0 - (cos * cos + sin * sin)) * before - rounding
+  }
+
   claim if push == 0.0 and before >= faintest_energy { after <= before }
   claim result.0.abs() <= widest_swing and result.1.abs() <= widest_swing
 
@@ -128,6 +145,8 @@ fn moved(x: F64, y: F64, cos: F64, sin: F64, push: F64) -> (F64, F64) {
   prove if push == 0.0 and before >= faintest_energy { u * u + v * v <= before }
   (a, b) = (within_frets(u), within_frets(v))
   prove a * a + b * b <= u * u + v * v
+  prove u * u + v * v - before >= work - (1.0 - (cos * cos + sin * sin)) * before - rounding
+  prove if before <= clear_of_frets { u.abs() <= widest_swing and v.abs() <= widest_swing }
   (a, b)
 }
 
@@ -154,6 +173,7 @@ fn within_frets(swing: F64) -> F64 {
   require swing.abs() <= 20.0
 
   claim result.abs() <= widest_swing and result * result <= swing * swing
+  claim if swing.abs() <= widest_swing { result == swing }
 
   swing.clamp(-widest_swing, widest_swing)
 }

@@ -55,7 +55,7 @@ test "it comes to a complete rest in the end" {
   expect overtone.is_still()
 }
 
-// The rule's claim is only an upper bound, which an overtone that never moved would meet.
+// The claims allow for the worst that rounding could do, and this is ten times as strict.
 test "it gains all that it was given, less what it lost" (sounds: List<i8>) {
   var overtone = ringing_at(0.5)
   for sound in sounds {
