@@ -62,7 +62,12 @@ pub fn Overtone.new(voice: Voice, rate: Rate) -> Overtone {
 
 pub fn Overtone.is_still(self) -> Bool { @position == 0.0 and @velocity == 0.0 }
 pub fn Overtone.energy(self) -> F64 { @position * @position + @velocity * @velocity }
-pub fn Overtone.level(self) -> F64 { @energy().sqrt() }
+
+pub fn Overtone.level(self) -> F64 {
+  claim result >= 0.0 and if @is_still() { result == 0.0 }
+
+  @energy().sqrt()
+}
 
 // What the pickup hears of it.
 pub fn Overtone.signal(self) -> F64 { @velocity * @step.pickup }

@@ -23,19 +23,51 @@ const sustaining_payback = 0.85
 // stay under this share of its level.
 const sympathetic_share = 0.3
 
+// This is what README.md says that "Feeding itself" means.
+spec fn feeds_itself(overtone: Overtone, loudest: F64) -> Bool {
+  overtone.level() >= 0.08 and overtone.payback() >= 0.85 and overtone.level() >= loudest * 0.3
+}
+
 fn activity_of(overtone: Overtone, loudest: F64) -> Activity {
+  claim result != :muted
+  claim (result == :feeding) == feeds_itself(overtone, loudest)
+
   if overtone.level() < audible_level { return :still }
-  if overtone.payback() < sustaining_payback { return :fading }
-  if overtone.level() < loudest * sympathetic_share { :following } else { :feeding }
+  is_sustained = overtone.payback() >= sustaining_payback
+  if not is_sustained { return :fading }
+  if overtone.level() >= loudest * sympathetic_share { :feeding } else { :following }
 }
 
 pub data OvertoneReading { note: Note, hertz: F64, level: F64, activity: Activity }
+  where level >= 0.0
+
 pub data StringReading { overtones: List<OvertoneReading> }
 pub data Reading { strings: List<StringReading> }
 
+// Whether it's shown as muted just when it should be, and then with no motion.
+pub spec fn StringReading.shows_mute(self, is_muted: Bool) -> Bool {
+  @overtones.size == overtone_count and every overtone in @overtones {
+    (overtone.activity == :muted) == is_muted and if is_muted { overtone.level == 0.0 }
+  }
+}
+
+pub spec fn Reading.shows_mutes(self, muted: [Bool; 6]) -> Bool {
+  @strings.size == string_count and every i in 0..string_count { @strings[i].shows_mute(muted[i]) }
+}
+
 pub fn Reading.of(guitar: Guitar, setup: Setup) -> Reading {
-  levels = guitar.strings.flat_map(string => string.overtones.map(overtone => overtone.level()))
-  loudest = levels.max() else 0.0
+  claim result.strings.size == string_count
+  claim every i in 0..string_count { result.strings[i].shows_mute(guitar.strings[i].is_muted) }
+  claim every i in 0..string_count {
+    every k in 0..overtone_count {
+      shown = result.strings[i].overtones[k]
+      overtone = guitar.strings[i].overtones[k]
+      identical(shown.level, overtone.level())
+        and (shown.activity == :feeding) == feeds_itself(overtone, loudest_level(guitar))
+    }
+  }
+
+  loudest = loudest_level(guitar)
   Reading.build(setup, (i, k) => {
     string = guitar.strings[i]
     overtone = string.overtones[k]
@@ -43,8 +75,28 @@ pub fn Reading.of(guitar: Guitar, setup: Setup) -> Reading {
   })
 }
 
+fn loudest_level(guitar: Guitar) -> F64 {
+  claim every string in guitar.strings {
+    every overtone in string.overtones { overtone.level() <= result }
+  }
+
+  claim any string in guitar.strings {
+    any overtone in string.overtones { overtone.level() == result }
+  }
+
+  levels = guitar.strings.flat_map(string => string.overtones.map(overtone => overtone.level()))
+  levels.max() else 0.0
+}
+
 // The strings as they are while the amplifier is off.
 pub fn Reading.at_rest(setup: Setup, muted: [Bool; 6]) -> Reading {
+  claim result.shows_mutes(muted)
+  claim every string in result.strings {
+    every overtone in string.overtones {
+      overtone.level == 0.0 and overtone.activity is :muted | :still
+    }
+  }
+
   Reading.build(setup, (i, _) => (0.0, if muted[i] { :muted } else { :still }))
 }
 
@@ -61,18 +113,34 @@ fn Reading.build(setup: Setup, measure: fn(Int, Int) -> (F64, Activity)) -> Read
 
 // The overtone that speaks for a string: the loudest of those that are doing the most.
 pub fn StringReading.lead(self) -> OvertoneReading {
+  claim any overtone in @overtones { identical(overtone, result) }
+  claim every overtone in @overtones { Int(overtone.activity) <= Int(result.activity) }
+
   @overtones.max_by(overtone => (Int(overtone.activity), overtone.level))
     else panic("a string has overtones")
 }
 
 // The loudest overtone that's feeding itself, on any string.
 pub fn Reading.howl(self) -> OvertoneReading? {
+  claim if result is some(howl) {
+    howl.activity == :feeding and any string in @strings { identical(string.lead(), howl) }
+  }
+
+  claim if result is none {
+    every string in @strings {
+      every overtone in string.overtones { overtone.activity != :feeding }
+    }
+  }
+
   leads = @strings.map(string => string.lead())
   leads.filter(lead => lead.activity == :feeding).max_by(lead => lead.level)
 }
 
 // The notes that are sounding, loudest first, each with the overtone that's strongest in it.
 pub fn Reading.chord(self) -> List<OvertoneReading> {
+  // So nothing of a muted string is drawn crossing the room.
+  claim every overtone in result { overtone.level >= audible_level }
+
   var chord = List<OvertoneReading>()
   overtones = @strings.flat_map(string => string.overtones)
   for overtone in overtones.filter(it => it.level >= audible_level).sorted_by(it => -it.level) {

@@ -110,6 +110,13 @@ pub fn Rig.new(rate: Rate) -> Rig {
 pub fn Rig.is_on(self) -> Bool { @circuit is not none }
 
 pub fn Rig.reading(self) -> Reading? {
+  claim (result is none) == not @is_on()
+  claim if result is some(reading) {
+    every muted: [Bool; 6] {
+      if @mutes(muted) { reading.shows_mutes(muted) }
+    }
+  }
+
   circuit = try @circuit
   Reading.of(circuit.guitar, circuit.setup)
 }
