@@ -74,9 +74,10 @@ task play_aloud {
   }
 }
 
-// This waits on a timer, since frames stop when the tab is hidden.
+// Returns at the next silence. This waits on a timer, since frames stop when the tab is hidden.
 fn keep_in_touch(edit rig: Kept<Rig>) {
-  while session.is_on {
+  silences = session.silences
+  while session.silences == silences {
     controls = session.controls
     strikes = session.collect_strikes()
     reading = await rig.run((edit it) => {
@@ -84,6 +85,7 @@ fn keep_in_touch(edit rig: Kept<Rig>) {
       it.reading()
     })
 
+    if session.silences != silences { return }
     session.hear(reading)
     await sleep(exchange_interval)
   }

@@ -124,3 +124,13 @@ test "Silence, Escape and hiding the tab each leave nothing in the rig" {
   tab.click("Switch on")
   expect levels(tab) == one_tap
 }
+
+test "Silence counts even if it's switched on again before the rig has heard of it" {
+  tab = playing_aloud()
+  tab.click("Pluck string 3")
+  expect levels(tab)[2] == 100
+  tab.press("escape")
+  tab.press("o")
+  wait(100ms)
+  expect levels(tab) == one_tap
+}

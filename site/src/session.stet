@@ -21,9 +21,15 @@ pub var hanging = Hanging()
 pub var seconds = 0.0
 pub var taps = 0
 
+// This lets the player notice a silence that was over before it next looked.
+pub var silences = 0
+
 // These wait here until the rig collects them.
 var strikes: List<Strike> = []
 var last_heard: Reading? = none
+
+// Nothing from before a silence is left to be played or shown after it.
+tested claim @is_on or (@strikes.is_empty() and @last_heard is none)
 
 pub live pose = @hanging.pose()
 
@@ -47,6 +53,7 @@ pub fn switch_on() {
 
 pub fn silence() {
   @is_on = false
+  @silences += 1
   @strikes.clear()
   @last_heard = none
 }
