@@ -1,5 +1,5 @@
 import test_tabs { becomes_true, css, open_tab, role, wait }
-import ./visiting { NoAudio, activities, is_howling, switched_on }
+import ./visiting { NoAudio, activities, caption, hanging_still_at, is_howling, switched_on }
 
 with test_tabs, Audio = NoAudio {}
 
@@ -75,4 +75,16 @@ test "random use neither panics nor hangs" {
   tab.run_random_steps(40)
   tab.click("Silence")
   expect not is_howling(tab)
+}
+
+test "a string that's muted mid-howl goes dark in its row, its lamps, the picture and the caption" {
+  tab = hanging_still_at("0.78")
+  lit = css(".string:is(:nth-child(4), :nth-child(5)) .is-lit")
+  expect activities(tab)[3..5] == ["Feeding itself A4", "Feeding itself A4"] and tab.count(lit) == 2
+  tab.click("Mute string 4")
+  expect activities(tab)[3..5] == ["Muted", "Feeding itself A4"] and tab.count(lit) == 1
+  expect tab.count(css("g.wire.is-muted")) == 1 and caption(tab) == "A4 440 Hz"
+  tab.click("Mute string 5")
+  expect activities(tab)[3..5] == ["Muted", "Muted"] and tab.count(lit) == 0
+  expect tab.count(css("g.wire.is-muted")) == 2 and not caption(tab).contains("A4")
 }

@@ -134,3 +134,9 @@ test "Silence counts even if it's switched on again before the rig has heard of 
   wait(100ms)
   expect levels(tab) == one_tap
 }
+
+test "a string is shown as muted at once, before the rig has answered" {
+  tab = playing_aloud()
+  tab.click("Mute string 2")
+  expect activities(tab) == ["Fading", "Muted", "Fading", "Fading", "Fading", "Fading"]
+}

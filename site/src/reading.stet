@@ -55,6 +55,14 @@ pub spec fn Reading.shows_mutes(self, muted: [Bool; 6]) -> Bool {
   @strings.size == string_count and every i in 0..string_count { @strings[i].shows_mute(muted[i]) }
 }
 
+pub spec fn Reading.is_at_rest(self) -> Bool {
+  every string in @strings {
+    every overtone in string.overtones {
+      overtone.level == 0.0 and overtone.activity is :muted | :still
+    }
+  }
+}
+
 pub fn Reading.of(guitar: Guitar, setup: Setup) -> Reading {
   claim result.strings.size == string_count
   claim every i in 0..string_count { result.strings[i].shows_mute(guitar.strings[i].is_muted) }
@@ -90,14 +98,38 @@ fn loudest_level(guitar: Guitar) -> F64 {
 
 // The strings as they are while the amplifier is off.
 pub fn Reading.at_rest(setup: Setup, muted: [Bool; 6]) -> Reading {
-  claim result.shows_mutes(muted)
-  claim every string in result.strings {
-    every overtone in string.overtones {
-      overtone.level == 0.0 and overtone.activity is :muted | :still
-    }
-  }
+  claim result.shows_mutes(muted) and result.is_at_rest()
 
   Reading.build(setup, (i, _) => (0.0, if muted[i] { :muted } else { :still }))
+}
+
+// What the page shows. The rig's last word may be from before a string was muted, so the mutes that
+// the player has chosen overrule it.
+pub fn Reading.shown(heard: Reading?, setup: Setup, muted: [Bool; 6]) -> Reading {
+  claim every i in 0..string_count {
+    if muted[i] { result.strings[i].shows_mute(true) }
+  }
+
+  claim if heard is some(reading) {
+    every i in 0..string_count { muted[i] or identical(result.strings[i], reading.strings[i]) }
+  } else {
+    result.shows_mutes(muted) and result.is_at_rest()
+  }
+
+  // The harm: a muted string is never said to feed itself.
+  claim every i in 0..string_count {
+    if muted[i] { result.strings[i].lead().activity == :muted }
+  }
+
+  at_rest = Reading.at_rest(setup, muted)
+  reading = heard else return at_rest
+  Reading {
+    strings: List.filled_by(string_count, i => if muted[i] {
+      at_rest.strings[i]
+    } else {
+      reading.strings[i]
+    }),
+  }
 }
 
 fn Reading.build(setup: Setup, measure: fn(Int, Int) -> (F64, Activity)) -> Reading {

@@ -42,7 +42,7 @@ pub live controls = Controls {
   muted: @muted,
 }
 
-pub live reading = @last_heard else Reading.at_rest(@setup, @muted)
+pub live reading = Reading.shown(@last_heard, @setup, @muted)
 pub live howl = @reading.howl()
 
 // Switching on jolts the guitar, so that there's something to hear at once.
