@@ -159,7 +159,15 @@ fn moved(x: F64, y: F64, cos: F64, sin: F64, push: F64) -> (F64, F64) {
 pub fn Overtone.displace(edit self, amount: F64) {
   require amount.abs() <= 1.0
 
+  // What paid for a faint motion won't pay for a much larger one, so it mustn't pass for feedback.
+  claim if @energy() > 2.0 * old @energy() { @payback() == 0.0 }
+
+  before = @energy()
   @position = within_frets(@position + amount)
+  if @energy() > 2.0 * before {
+    @recent_reinforcement = 0.0
+    @recent_loss = 0.0
+  }
 }
 
 pub fn Overtone.stop(edit self) {

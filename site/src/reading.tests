@@ -29,6 +29,24 @@ test "a string that merely rings is fading, however loud it is" {
   expect reading.howl() is none and reading.strings[5].lead().note.name() == "E2"
 }
 
+// The hiss keeps a resting string stirring, and pays back all of that tiny motion's losses. With
+// sound, the page reads the rig straight after a strike, before it has played another sample.
+test "a string that has only just been struck isn't feeding itself" {
+  too_quiet = Controls { ..at(0.78), gain: 1.0 }
+  var rig = Rig(playing.rate)
+  rig.follow(too_quiet, [])
+  _ = play(edit rig, 2s)
+  rig.follow(too_quiet, [:tap])
+  expect activities(read_after(edit rig, 0s)) == "fading fading fading fading fading fading"
+}
+
+test "a tap doesn't interrupt a howl" {
+  var rig = tapped(at(1.04))
+  before = read_after(edit rig, 3s).howl() else panic("it howls")
+  rig.follow(at(1.04), [:tap])
+  expect read_after(edit rig, 0s).howl()?.note == before.note
+}
+
 test "a howl that's turned away from the amplifier is soon seen to be fading" {
   var rig = tapped(at(0.78))
   _ = play(edit rig, 3s)
