@@ -2,6 +2,7 @@
 import browser
 import sound
 import worker { Kept }
+import ./output { Fader }
 import ./rig { Controls, Rig }
 import ./session
 
@@ -39,7 +40,7 @@ pub fn switch_on() {
 
 fn open_context() -> AudioContext? {
   if not Audio.is_supported() { return none }
-  AudioContext(sample_rate: audible_rate) catch _ { return none }
+  output.open_context(audible_rate)
 }
 
 // A phone suspends the context for a call, and doesn't always resume it.
@@ -47,7 +48,7 @@ action wake() {
   restart if running
 
   context = @audio else return
-  await context.resume() catch _ { @has_no_sound = true }
+  if not await output.resume(context) { @has_no_sound = true }
 }
 
 task play_aloud {
@@ -59,16 +60,14 @@ task play_aloud {
     return
   }
 
-  fader = GainNode(context)
-  node.connect(fader)
-  fader.connect(context.destination)
+  fader = Fader(context, node)
   loop {
     await until session.is_on
-    fader.gain.set_target_at_time(1.0, context.current_time, 0.001)
+    fader.fade_to(1.0, 0.001)
     await keep_in_touch(edit rig)
 
     // To stop dead would click, so the sound fades for a moment first.
-    fader.gain.set_target_at_time(0.0, context.current_time, 0.005)
+    fader.fade_to(0.0, 0.005)
     await sleep(40ms)
     await rig.run((edit it) => it.follow(Controls { is_on: false }, []))
   }

@@ -1,10 +1,10 @@
-// Serves the built site on the loopback address, and opens it in a headless Chromium.
+// Serves the built site and this folder on the loopback address, and opens it in a headless Chromium.
 import { spawn } from "node:child_process";
 import { once } from "node:events";
 import { existsSync, mkdtempSync, readFileSync, rmSync } from "node:fs";
 import { createServer } from "node:http";
 import { tmpdir } from "node:os";
-import { delimiter, extname, join } from "node:path";
+import { delimiter, dirname, extname, join } from "node:path";
 
 const types = { ".html": "text/html", ".js": "text/javascript", ".mjs": "text/javascript" };
 
@@ -17,7 +17,8 @@ export function findChromium() {
 async function serve(site) {
   const server = createServer((request, response) => {
     const { pathname } = new URL(request.url, "http://localhost");
-    const file = join(site, pathname === "/" ? "index.html" : pathname);
+    const top = pathname.startsWith("/support/") ? dirname(import.meta.dirname) : site;
+    const file = join(top, pathname === "/" ? "index.html" : pathname);
     if (!existsSync(file)) return response.writeHead(404).end();
     response.writeHead(200, { "content-type": types[extname(file)] ?? "application/octet-stream" });
     response.end(readFileSync(file));
