@@ -31,15 +31,27 @@ await withSound(async ({ run, send, hears }) => {
     return (await run(readMeter)).peak > 0.42;
   });
 
-  assert(await run(press, "Silence"));
-  await hears("Silence leaves nothing at all", ({ peak }) => peak === 0);
-  await eventually("the rig has stopped, and isn't just turned down", () => run(isRigSilent));
-  await sleep(500);
-  assert.equal((await run(listen)).peak, 0);
+  const { windowId } = await send("Browser.getWindowForTarget");
+  const setWindow = (windowState) => send("Browser.setWindowBounds", { windowId, bounds: { windowState } });
+  const stops = {
+    Silence: async () => assert(await run(press, "Silence")),
+    Escape: () => send("Input.dispatchKeyEvent", { type: "keyDown", key: "Escape", code: "Escape" }),
+    "hiding the tab": async () => {
+      await setWindow("minimized");
+      await eventually("the tab is hidden", () => run(() => document.hidden));
+    },
+  };
 
-  assert(await run(press, "Switch on"));
-  await hears("it howls again", isHowling);
+  for (const [name, stop] of Object.entries(stops)) {
+    await stop();
+    await hears(`${name} leaves nothing at all`, ({ peak }) => peak === 0);
+    await eventually("the rig has stopped, and isn't just turned down", () => run(isRigSilent));
+    await setWindow("normal");
+    await eventually("the tab is showing", () => run(() => !document.hidden));
+    await sleep(500);
+    assert.equal((await run(listen)).peak, 0);
 
-  await send("Input.dispatchKeyEvent", { type: "keyDown", key: "Escape", code: "Escape" });
-  await hears("Escape silences it too", ({ peak }) => peak === 0);
+    assert(await run(press, "Switch on"));
+    await hears("it howls again", isHowling);
+  }
 });
