@@ -2,12 +2,25 @@
 import icons { Icon }
 import ./board { Board }
 import ./keys
+import ./overtone { Overtone }
 import ./panel { Panel }
 import ./player { Audio, BrowserAudio }
+import ./rig { Rig }
 import ./session
 import ./stage { Stage }
 
 with Audio = BrowserAudio {}
+
+// With sound or without, a rig is told either to switch off or just what the session gave out.
+claim before Rig.follow(_, controls, strikes) {
+  not controls.is_on or any session.collect_orders() returned orders {
+    identical(orders.controls, controls) and orders.strikes == strikes
+  }
+}
+
+// No string is moved except by the two functions whose claims give the rules.
+claim never uses Overtone.displace except [Rig.follow]
+claim never uses Overtone.advance except [Rig.fill]
 
 view Page() {
   <main on.keydown={keys.press(event)}>

@@ -77,10 +77,9 @@ task play_aloud {
 fn keep_in_touch(edit rig: Kept<Rig>) {
   silences = session.silences
   while session.silences == silences {
-    controls = session.controls
-    strikes = session.collect_strikes()
+    orders = session.collect_orders()
     reading = await rig.run((edit it) => {
-      it.follow(controls, strikes)
+      it.follow(orders.controls, orders.strikes)
       it.reading()
     })
 
@@ -100,7 +99,8 @@ task play_silently {
     last_frame = now
 
     var block = List.filled(2 * frames, F32(0.0))
-    rig.follow(session.controls, session.collect_strikes())
+    orders = session.collect_orders()
+    rig.follow(orders.controls, orders.strikes)
     rig.fill(edit block)
     session.hear(rig.reading())
   }

@@ -33,7 +33,7 @@ tested claim @is_on or (@strikes.is_empty() and @last_heard is none)
 
 pub live pose = @hanging.pose()
 
-pub live controls = Controls {
+live controls = Controls {
   is_on: @is_on,
   pose: @pose,
   gain: @gain,
@@ -64,7 +64,12 @@ pub fn strike(strike: Strike) {
   if strike == :tap { @taps += 1 }
 }
 
-pub fn collect_strikes() -> List<Strike> { replace(edit @strikes, []) }
+pub data Orders { controls: Controls, strikes: List<Strike> }
+
+// Each strike is given out once.
+pub fn collect_orders() -> Orders {
+  Orders { controls: @controls, strikes: replace(edit @strikes, []) }
+}
 
 // A reading that was already on its way when the sound was silenced is dropped.
 pub fn hear(take reading: Reading?) {
