@@ -73,9 +73,10 @@ spec fn Circuit.follows_from(self, before: Circuit) -> Bool {
 fn Circuit.advance(edit self) -> (F32, F32) {
   claim @follows_from(old self)
 
-  // Nothing but the pickup feeds the amplifier, and nothing but the amplifier feeds the air.
+  // Nothing but the pickup feeds the amplifier, and nothing but the amplifier feeds the rest.
   claim before Amp.amplify(_, signal) { last Guitar.advance returned signal }
   claim before Air.send(_, sent) { last Amp.amplify returned sent }
+  claim before Speakers.play(_, played) { last Amp.amplify returned played }
   claim Amp.amplify.calls.size == 1 and Air.send.calls.size == 1
   claim F64(result.0).abs() <= ceiling and F64(result.1).abs() <= ceiling
   claim every i in 0..string_count {

@@ -1,3 +1,4 @@
+import ./air { Distance }
 import ./playing { at, peak, play, rate, strongest_hertz, tapped }
 
 // What's heard three seconds after a tap, by when the tap itself has died away.
@@ -94,4 +95,43 @@ test "the worst that a player can do, at any rate, is loud but under the ceiling
   }
 
   expect 0.4 < highest <= 0.5
+}
+
+type Move =
+  | place(Distance, degrees: i16)
+  | turn_up(Gain, Volume)
+  | set_up(Setup)
+  | mute(StringIndex)
+  | strike(Strike)
+  | flip_switch
+
+// The claims are about calls that return, and the guards on the way round the loop aren't all
+// proved.
+test "no playing makes it panic, and plucking a muted string changes no sample" (
+  moves: List<Move>,
+  sample_rate: Rate,
+) {
+  var plain = Rig(sample_rate), meddled = Rig(sample_rate), controls = at(0.25)
+  for move in moves {
+    var strikes = List<Strike>()
+    match move {
+      :place(distance, degrees) => controls.pose = Pose { distance, degrees: F64(degrees) }
+      :turn_up(gain, volume) => controls = Controls { ..controls, gain, volume }
+      :set_up(setup) => controls.setup = setup
+      :mute(string) => controls.muted[string] = not controls.muted[string]
+      :strike(strike) => strikes.push(strike)
+      :flip_switch => controls.is_on = not controls.is_on
+    }
+
+    plain.follow(controls, strikes)
+    for string in 0..string_count {
+      if controls.muted[string] { strikes.push(:pluck(string)) }
+    }
+
+    meddled.follow(controls, strikes)
+    var expected = List.filled(256, F32(9.0)), heard = List.filled(256, F32(0.0))
+    plain.fill(edit expected)
+    meddled.fill(edit heard)
+    expect heard == expected and meddled.reading() == plain.reading()
+  }
 }
