@@ -150,9 +150,22 @@ fn moved(x: F64, y: F64, cos: F64, sin: F64, push: F64) -> (F64, F64) {
   prove if push == 0.0 and before >= faintest_energy { u * u + v * v <= before }
   (a, b) = (within_frets(u), within_frets(v))
   prove a * a + b * b <= u * u + v * v
-  prove u * u + v * v - before >= work - (1.0 - (cos * cos + sin * sin)) * before - rounding
+  prove a * a + b * b - before <= u * u + v * v - before
+  proof no_energy_goes_missing(x, y, cos, sin, push)
   prove if before <= clear_of_frets { u.abs() <= widest_swing and v.abs() <= widest_swing }
   (a, b)
+}
+
+// This is apart from `moved` because it's proved much sooner without that function's other facts.
+proof fn no_energy_goes_missing(x: F64, y: F64, cos: F64, sin: F64, push: F64) {
+  require x.abs() <= widest_swing, y.abs() <= widest_swing, push.abs() <= 1.0
+  require cos.abs() <= 1.0, sin.abs() <= 1.0
+
+  spec before = x * x + y * y
+  spec u = x * cos + y * sin
+  spec v = y * cos - x * sin + push
+  spec work = push * (2.0 * (y * cos - x * sin) + push)
+  claim u * u + v * v - before >= work - (1.0 - (cos * cos + sin * sin)) * before - rounding
 }
 
 // Pulls the string aside and lets it go, as a finger or a knock on the body does.
