@@ -28,42 +28,77 @@ https or localhost, and without it the page says so and shows the strings anyway
 exception is being struck: by a tap, by a pluck, or by the tap that comes with switching on or with
 arriving at a piece of tape.
 
-- Proved: in each sample, every overtone of every string gains no more energy than the sound gave it,
-  less what it lost, give or take 1e-11 for rounding. A howl's energy is near 1. With nothing coming
-  back it can't grow at all, and changing a control never adds energy by itself.
-- Only tested: that it does gain that much, that the formulas for the gain and the loss give the
-  rates that physics expects, and that the sound which reaches it is the amplifier's, delayed by the
-  distance.
+- Proved, of the two calls that drive the rig. In each sample that `Rig.fill` makes, every overtone
+  of every string gains no more energy than the sound gave it, less what it lost, give or take 1e-11
+  for rounding. A howl's energy is near 1. With nothing coming back it can't grow at all. In
+  `Rig.follow`, whatever the controls do, only a string that's tapped or plucked gains any energy.
+- Proved, of an overtone by itself: it gains no less than that either, up to an energy of 36, beyond
+  which it may meet the frets. Its loss is never negative.
+- Only tested: that the formulas for the gain and the loss give the rates that physics expects, that
+  the air delays and weakens the sound as the distance says, that a strike does move its strings,
+  and that no other control on the page sends a strike.
 
 **Each string can be muted independently, and a muted string feeds nothing back.**
 
-- Proved: a muted string is at rest, and stays so whatever strikes or shakes it. The pickup hears the
-  sum of the open strings and nothing else. Muting one string leaves the others exactly as they were,
-  and the rig's mutes are the ones that it was last sent.
-- Only tested: that each button and key sends the right string.
+- Proved: a muted string is at rest, and stays so whatever strikes or shakes it. The amplifier is
+  given the sum of the open strings and nothing else, and adds its own hiss. The rig's mutes are the
+  ones that it was last sent, and changing them leaves each open string exactly as it was, unless
+  it's struck or retuned at the same time.
+- Proved: the reading that the page draws from has a muted string as muted and motionless, and so
+  never as feeding itself, even before the rig has heard of the mute.
+- Only tested: that each button and key mutes the right string, and that the page draws that reading.
 
 **Output is always limited.**
 
 - Proved: every sample that the rig makes is between -0.5 and 0.5, which is 6 dB under full scale,
-  whatever the controls are and even if the arithmetic before the limiter went wrong.
-- Only tested: that the fader between the rig and the loudspeakers doesn't raise it. How loud that is
-  in the room still depends on the device's own volume.
+  whatever the controls are and even if the arithmetic before the limiter went wrong. The fader that
+  follows it is never asked for a level above 1. The compiler checks that only output.stet, which
+  has that fader, uses Web Audio.
+- Only tested: the few lines there that connect the fader and set it, and that it's fed by
+  `Rig.fill`. While the built page is played hard, a meter checks that no sample reaches the
+  loudspeakers over the ceiling, or larger than it left the audio thread. How loud that is in the
+  room still depends on the device's own volume.
 
-**One press silences everything.**
+**One press silences everything.** It counts even if Switch on follows at once, and the sound then
+starts afresh.
 
 - Proved: once the rig is told that it's off, it's the same as a new one, with no string, echo or
   reverberation left. It then makes only zeros until it's told to switch on.
-- Only tested: that Silence, Escape and hiding the tab tell it so. The page first fades the sound for
-  about a twentieth of a second, so that it doesn't click.
+- Only tested, with sound and without: that Silence, Escape and hiding the tab tell it so. The page
+  first fades the sound for about a twentieth of a second, so that it doesn't click.
 
-Everything that the page shows is only tested. "Feeding itself" means that an overtone is audible,
-has lately got back at least 85% of its losses, and is at least 30% as strong as the strongest. A
-weaker one that a howl keeps going is "ringing along". The tape is a forecast from the loop's gain,
-which tests compare with the real rig for every tuning and pickup, though only at a few angles.
-The proofs are about calls that return. A panic on the audio thread would stop the sound.
+### Between the page and the rig
 
-Page tests run the rig without sound, since their clock doesn't drive the audio thread.
-test/listen.mjs measures what the built page really plays. Nobody has yet judged it by ear.
+- Proved: unless it's told to switch off, a rig is only ever sent controls and strikes just as the
+  session gave them out. The compiler checks that nothing but `Rig.follow` strikes an overtone, and
+  nothing but `Rig.fill` moves one on.
+- Only tested: that the session gives out what the player chose, and that each batch is sent, once
+  and promptly.
+
+### What the strings show
+
+"Feeding itself" means that an overtone is audible, has lately got back at least 85% of its losses,
+and is at least 30% as strong as the strongest. A weaker one that a howl keeps going is "ringing
+along". A strike that more than doubles an overtone's energy starts "lately" again, so a tap can't
+pass for feedback.
+
+- Proved: a reading of the rig has each overtone's real level, and has it as feeding itself exactly
+  when it meets that definition. The howl that's named is one that's feeding itself, and there's none
+  only if no overtone is.
+- Only tested: the average over "lately", the other labels, the notes' names and all that's drawn.
+  The tape is a forecast from the loop's gain, which tests compare with the real rig for every tuning
+  and pickup, though only at a few angles.
+
+### Where the checks stop
+
+The proofs are about calls that return. Some ranges, such as the amplifier's output and the length
+of a delay, are checked as it runs, and a panic on the audio thread would stop the sound. A test
+plays the rig at random to look for one. The proofs about the page's own tasks rest on Stet's
+experimental model of a page.
+
+A page test's clock doesn't drive the audio thread. So most of them run the rig without sound, and
+those in player.tests send orders to an audible rig that never moves on. test/listen.mjs and
+test/strings.mjs measure what the built page really plays. Nobody has yet judged it by ear.
 
 ## The code
 
@@ -73,7 +108,7 @@ It's all in site/src.
 |-|-|
 | The loop, with the claims | overtone, guitar_string, guitar, amp, air, body, speakers, and rig, which joins them |
 | Other plain rules | pitch, setup, hanging, reading, sweet_spots, scene, waves |
-| State and input | session, player (the audio thread), hands (the pointer), keys |
+| State and input | session, player (the audio thread), output (the fader), hands (the pointer), keys |
 | Views | app, stage, room_picture, guitar_picture, tape, board, panel |
 
 The physics is bent in three places. The strap swings slower than a real one, and the strings lose
