@@ -109,3 +109,13 @@ test "a tap while it's silenced doesn't wake it" {
   tab.pointer_up()
   expect not was_tapped(tab) and tab.is_visible("Switch on")
 }
+
+test "Silence takes a second finger while the first is holding the guitar" {
+  tab = opened()
+  tab.click("Switch on")
+  tab.finger_down(picture, 558.0, 292.0)
+  tab.finger_move(picture, 628.0, 292.0)
+  tab.finger_down("Silence", 50.0, 20.0, finger: 2)
+  tab.finger_up(finger: 2)
+  expect tab.is_visible("Switch on")
+}
