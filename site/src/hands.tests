@@ -119,3 +119,42 @@ test "Silence takes a second finger while the first is holding the guitar" {
   tab.finger_up(finger: 2)
   expect tab.is_visible("Switch on")
 }
+
+type Press = mouse | finger | enter | space
+
+// `slip` is how far a pointer slides before it's lifted.
+fn press_silence(tab: BrowserTab, press: Press, slip: F64) {
+  match press {
+    :mouse => {
+      tab.point_at("Silence", 50.0, 20.0)
+      tab.pointer_down()
+      tab.point_at("Silence", 50.0, 20.0 + slip)
+      tab.pointer_up()
+    }
+    :finger => {
+      tab.finger_down("Silence", 50.0, 20.0, finger: 2)
+      tab.finger_move("Silence", 50.0, 20.0 + slip, finger: 2)
+      tab.finger_up(finger: 2)
+    }
+    :enter | :space => tab.press_in("Silence", press.name)
+  }
+}
+
+test "any press of Silence is enough, however hurried, and wherever the other hand is" {
+  set_time_limit(120s)
+  tab = opened()
+  other_hand: Str? = each(none, some(css(".guitar .grip")), some(css("h1")))
+  if other_hand is some(target) { tab.finger_down(target, 60.0, 15.0) }
+
+  var missed = List<Text>()
+  for press in Press.all {
+    for slip in [0.0, 40.0] {
+      tab.press("o")
+      expect not tab.is_visible("Switch on")
+      press_silence(tab, press, slip)
+      if not tab.is_visible("Switch on") { missed.push("{press.name}, slipping {slip}") }
+    }
+  }
+
+  expect missed == []
+}
