@@ -26,7 +26,13 @@ view Page() {
   <main on.keydown={keys.press(event)}>
     <header class="masthead">
       <h1>"Guitar Near the Amplifier"</h1>
-      <button class="silence" aria-keyshortcuts="Escape" on.click={session.silence()}>
+      // A second finger, or a press that slips, makes no click. The click is for the keyboard.
+      <button
+        class="silence"
+        aria-keyshortcuts="Escape"
+        on.pointerdown={session.silence()}
+        on.click={session.silence()}
+      >
         <Icon name={icons.volume_off}/>
         "Silence"
       </button>

@@ -143,8 +143,9 @@ fn press_silence(tab: BrowserTab, press: Press, slip: F64) {
 test "any press of Silence is enough, however hurried, and wherever the other hand is" {
   set_time_limit(120s)
   tab = opened()
-  other_hand: Str? = each(none, some(css(".guitar .grip")), some(css("h1")))
-  if other_hand is some(target) { tab.finger_down(target, 60.0, 15.0) }
+
+  // The other hand is away, on the guitar, or resting on the wall.
+  if each(none, some(558.0), some(900.0)) is some(x) { tab.finger_down(picture, x, 292.0) }
 
   var missed = List<Text>()
   for press in Press.all {
