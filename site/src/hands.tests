@@ -159,3 +159,13 @@ test "any press of Silence is enough, however hurried, and wherever the other ha
 
   expect missed == []
 }
+
+test "pulling the guitar straight down isn't a tap" {
+  set_time_limit(120s)
+  tab = listening_for_taps()
+  tab.point_at(picture, 558.0, 292.0)
+  tab.pointer_down()
+  tab.point_at(picture, 558.0, 440.0)
+  tab.pointer_up()
+  expect not was_tapped(tab)
+}
