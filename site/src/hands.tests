@@ -169,3 +169,24 @@ test "pulling the guitar straight down isn't a tap" {
   tab.pointer_up()
   expect not was_tapped(tab)
 }
+
+test "whichever way the hand moves, a press is a tap only if it hardly moved" {
+  set_time_limit(120s)
+  tab = listening_for_taps()
+  var mistaken = List<Text>()
+  for pixels in [8.0, 3.0] {
+    for degrees in 0..360 by 45 {
+      angle = F64(degrees).to_radians()
+      tab.point_at(picture, 558.0, 292.0)
+      tab.pointer_down()
+      tab.point_at(picture, 558.0 + pixels * angle.cos(), 292.0 + pixels * angle.sin())
+      tab.point_at(picture, 558.0, 292.0)
+      tab.pointer_up()
+      is_tapped = was_tapped(tab)
+      if is_tapped != (pixels < 5.0) { mistaken.push("{pixels} pixels at {degrees}°") }
+      if is_tapped { wait(500ms) }  // This lets the strings fade.
+    }
+  }
+
+  expect mistaken == []
+}
