@@ -9,7 +9,7 @@ const tap_slack = 5.0
 const degrees_per_unit = 1.2
 
 // `anchor` is the handle's position when the press became a drag.
-data Grip { handle: Handle, pointer: Int, start_x: F64, anchor: F64? = none }
+data Grip { handle: Handle, pointer: Int, start_x: F64, start_y: F64, anchor: F64? = none }
 
 var grip: Grip? = none
 pub live is_dragging = @grip?.anchor is not none
@@ -17,18 +17,18 @@ pub live is_dragging = @grip?.anchor is not none
 // The picture follows one pointer at a time.
 pub fn press(handle: Handle, event: PointerEvent) {
   if event.button != 0 or @grip is not none { return }
-  @grip = Grip { handle, pointer: event.id, start_x: event.client_x }
+  @grip = Grip { handle, pointer: event.id, start_x: event.client_x, start_y: event.client_y }
 }
 
 // The event has to be the whole picture's, since its width gives the scale.
 pub fn drag(event: PointerEvent) {
   held = grip_of(event) else return
-  pixels = event.client_x - held.start_x
-  if held.anchor is none and pixels.abs() < tap_slack { return }
+  (across, down) = (event.client_x - held.start_x, event.client_y - held.start_y)
+  if held.anchor is none and across.hypot(down) < tap_slack { return }
   anchor = held.anchor else position_of(held.handle)
   @grip = Grip { ..held, anchor }
 
-  units = pixels * scene.width / event.width
+  units = across * scene.width / event.width
   match held.handle {
     :body => session.hold(anchor + units / scene.units_per_meter)
     :hook => session.slide_to(anchor + units / scene.units_per_meter)
