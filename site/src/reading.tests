@@ -74,3 +74,12 @@ test "a chord has each sounding note once, loudest first" {
   reading.strings[2].overtones[0].level = 0.01
   expect reading.chord().map(it => "{it.note.name()} {it.level}") == ["B4 0.7", "A4 0.5"]
 }
+
+// The gain is too low to howl. The top string's E4 wakes the two low strings' as it dies away.
+test "a string that's only woken by another's pluck isn't feeding itself" {
+  var rig = Rig(playing.rate)
+  rig.follow(Controls { ..at(0.62, degrees: -177.0), gain: 1.8 }, [:pluck(0)])
+  reading = read_after(edit rig, 400ms)
+  expect activities(reading) == "fading still still still following following"
+  expect reading.howl() is none and read_after(edit rig, 2s).chord().is_empty()
+}
