@@ -1,3 +1,4 @@
+import ./guitar { Strike }
 import ./playing { at, play, tapped }
 import ./rig { Controls, Rig }
 
@@ -82,4 +83,31 @@ test "a string that's only woken by another's pluck isn't feeding itself" {
   reading = read_after(edit rig, 400ms)
   expect activities(reading) == "fading still still still following following"
   expect reading.howl() is none and read_after(edit rig, 2s).chord().is_empty()
+}
+
+fn dies_away(controls: Controls) -> Bool {
+  var rig = tapped(controls)
+  read_after(edit rig, 2s).strings.all(string => string.overtones.all(it => it.level < 0.02))
+}
+
+type Centimeters = Int where 25 <= it <= 225
+
+// The claims only say that a reading follows its definition. This judges it by what the strings do.
+test "with the gain a little too low to howl, no strike shows a string as feeding itself" (
+  setup: Setup,
+  muted: [Bool; 6],
+  centimeters: Centimeters,
+  degrees: u8,
+) {
+  set_time_limit(120s)
+  place = at(F64(centimeters) / 100.0, degrees: F64(degrees))
+  var controls = Controls { ..place, gain: 11.0, setup, muted }
+  while not dies_away(controls) { controls.gain *= 0.8 }
+  controls.gain *= 0.8
+
+  for strike in List.filled_by(string_count, i => Strike.pluck(i)) + [:tap] {
+    var rig = Rig(playing.rate)
+    rig.follow(controls, [strike])
+    for _ in 0..50 { expect read_after(edit rig, 12ms).howl() is none }
+  }
 }
