@@ -77,10 +77,11 @@ starts afresh.
 
 ### What the strings show
 
-"Feeding itself" means that an overtone is audible, has lately got back at least 85% of its losses,
-and is at least 30% as strong as the strongest. A weaker one that a howl keeps going is "ringing
-along". A strike that more than doubles an overtone's energy starts "lately" again, so a tap can't
-pass for feedback.
+"Feeding itself" means that an overtone is audible, is at least 30% as strong as the strongest, and
+has lately got back at least 85% of its losses, both by itself and together with all the overtones
+that share its note. One that's only kept going by a howl, or by another string that's dying away, is
+"ringing along". A strike that more than doubles an overtone's energy starts "lately" again, and
+it isn't judged for the next twentieth of a second.
 
 - Proved: a reading of the rig has each overtone's real level, and has it as feeding itself exactly
   when it meets that definition. The howl that's named is one that's feeding itself, and there's none

@@ -32,6 +32,9 @@ data Step { cos: F64, sin: F64, push: F64, pickup: F64, smoothing: F64 }
 // The recent gains and losses are averaged over about this many seconds.
 const memory = 0.1
 
+// Over less than this share of that time, the pushes of other pitches haven't yet canceled out.
+const least_age = 0.5
+
 fn Step.new(voice: Voice, rate: Rate) -> Step {
   seconds = 1.0 / F64(rate)
   kept = (-voice.damping * seconds).exp()
@@ -51,6 +54,8 @@ pub type Overtone {
   velocity: F64 = 0.0,
   recent_reinforcement: F64 = 0.0,
   recent_loss: F64 = 0.0,
+  // How long those two have been kept, where 1 is `memory`.
+  age: F64 = 0.0,
 }
   claim @position.abs() <= widest_swing and @velocity.abs() <= widest_swing
 
@@ -91,7 +96,18 @@ pub fn Overtone.reinforcement(self, returning: Pressure) -> F64 {
 
 // How much of what it has lately lost the returning sound has paid back, where 1 is all of it.
 pub fn Overtone.payback(self) -> F64 {
+  if @age < least_age { return 0.0 }
   if @recent_loss > 0.0 { @recent_reinforcement / @recent_loss } else { 0.0 }
+}
+
+// The same for several overtones, taken together.
+pub fn joint_payback(overtones: [Overtone]) -> F64 {
+  loss = overtones.sum(overtone => overtone.recent_loss)
+  if loss > 0.0 {
+    overtones.sum(overtone => overtone.recent_reinforcement) / loss
+  } else {
+    0.0
+  }
 }
 
 // The most that rounding can add to a sample's accounts. The loudest howls have an energy near 4.
@@ -119,6 +135,7 @@ pub fn Overtone.advance(edit self, returning: Pressure) {
 
   @recent_reinforcement += (@reinforcement(returning) - @recent_reinforcement) * @step.smoothing
   @recent_loss += (@loss() - @recent_loss) * @step.smoothing
+  @age += @step.smoothing
   if returning == 0.0 and @energy() < faintest_energy {
     @stop()
     return
@@ -180,6 +197,7 @@ pub fn Overtone.displace(edit self, amount: F64) {
   if @energy() > 2.0 * before {
     @recent_reinforcement = 0.0
     @recent_loss = 0.0
+    @age = 0.0
   }
 }
 

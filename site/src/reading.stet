@@ -1,8 +1,8 @@
 // What the strings are doing, in the terms that the page shows.
 import ./guitar { Guitar }
-import ./overtone { Overtone }
-import ./pitch { Note, string_count }
-import ./setup { Setup, overtone_count }
+import ./overtone { Overtone, joint_payback }
+import ./pitch { Note, StringIndex, string_count }
+import ./setup { OvertoneIndex, Setup, overtone_count }
 
 // These are in order of interest, and a string is described by its most interesting overtone.
 pub table Activity | label: Str {
@@ -24,18 +24,47 @@ const sustaining_payback = 0.85
 const sympathetic_share = 0.3
 
 // This is what README.md says that "Feeding itself" means.
-spec fn feeds_itself(overtone: Overtone, loudest: F64) -> Bool {
-  overtone.level() >= 0.08 and overtone.payback() >= 0.85 and overtone.level() >= loudest * 0.3
+spec fn feeds_itself(guitar: Guitar, setup: Setup, i: StringIndex, k: OvertoneIndex) -> Bool {
+  overtone = guitar.strings[i].overtones[k]
+  overtone.level() >= 0.08
+    and overtone.level() >= loudest_level(guitar) * 0.3
+    and overtone.payback() >= 0.85
+    and payback_of_note(guitar, setup, setup.note(i, k)) >= 0.85
 }
 
-fn activity_of(overtone: Overtone, loudest: F64) -> Activity {
-  claim result != :muted
-  claim (result == :feeding) == feeds_itself(overtone, loudest)
+fn activity_of(
+  guitar: Guitar,
+  setup: Setup,
+  i: StringIndex,
+  k: OvertoneIndex,
+  loudest: F64,
+) -> Activity {
+  proved require identical(loudest, loudest_level(guitar))
 
+  claim (result == :muted) == guitar.strings[i].is_muted
+  claim (result == :feeding) == feeds_itself(guitar, setup, i, k)
+
+  if guitar.strings[i].is_muted { return :muted }
+  overtone = guitar.strings[i].overtones[k]
   if overtone.level() < audible_level { return :still }
   is_sustained = overtone.payback() >= sustaining_payback
   if not is_sustained { return :fading }
-  if overtone.level() >= loudest * sympathetic_share { :feeding } else { :following }
+  pays_its_way = overtone.level() >= loudest * sympathetic_share
+    and payback_of_note(guitar, setup, setup.note(i, k)) >= sustaining_payback
+  if pays_its_way { :feeding } else { :following }
+}
+
+// Strings that share a note feed each other, so one can be paid in full by another that's dying
+// away. Only their joint accounts show whether the note will last.
+fn payback_of_note(guitar: Guitar, setup: Setup, note: Note) -> F64 {
+  var in_unison = List<Overtone>()
+  for i in 0..string_count {
+    for k in 0..overtone_count {
+      if setup.note(i, k) == note { in_unison.push(guitar.strings[i].overtones[k]) }
+    }
+  }
+
+  joint_payback(in_unison)
 }
 
 pub data OvertoneReading { note: Note, hertz: F64, level: F64, activity: Activity }
@@ -69,17 +98,14 @@ pub fn Reading.of(guitar: Guitar, setup: Setup) -> Reading {
   claim every i in 0..string_count {
     every k in 0..overtone_count {
       shown = result.strings[i].overtones[k]
-      overtone = guitar.strings[i].overtones[k]
-      identical(shown.level, overtone.level())
-        and (shown.activity == :feeding) == feeds_itself(overtone, loudest_level(guitar))
+      identical(shown.level, guitar.strings[i].overtones[k].level())
+        and (shown.activity == :feeding) == feeds_itself(guitar, setup, i, k)
     }
   }
 
   loudest = loudest_level(guitar)
   Reading.build(setup, (i, k) => {
-    string = guitar.strings[i]
-    overtone = string.overtones[k]
-    (overtone.level(), if string.is_muted { :muted } else { activity_of(overtone, loudest) })
+    (guitar.strings[i].overtones[k].level(), activity_of(guitar, setup, i, k, loudest))
   })
 }
 

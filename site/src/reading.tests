@@ -85,9 +85,18 @@ test "a string that's only woken by another's pluck isn't feeding itself" {
   expect reading.howl() is none and read_after(edit rig, 2s).chord().is_empty()
 }
 
+test "the first few milliseconds of a tap don't pass for feedback" {
+  setup = Setup { tuning: :open_g, pickup: :neck }
+  muted = [false, false, false, false, true, true]
+  var rig = tapped(Controls { ..at(0.25), gain: 2.9, setup, muted })
+  expect read_after(edit rig, 6ms).howl() is none
+  expect read_after(edit rig, 2s).chord().is_empty()
+}
+
+// It has to be brisk, since a note that gets back 85% of its losses counts as feeding itself.
 fn dies_away(controls: Controls) -> Bool {
   var rig = tapped(controls)
-  read_after(edit rig, 2s).strings.all(string => string.overtones.all(it => it.level < 0.02))
+  read_after(edit rig, 2s).strings.all(string => string.overtones.all(it => it.level < 0.005))
 }
 
 type Centimeters = Int where 25 <= it <= 225
