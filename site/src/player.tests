@@ -140,3 +140,13 @@ test "a string is shown as muted at once, before the rig has answered" {
   tab.click("Mute string 2")
   expect activities(tab) == ["Fading", "Muted", "Fading", "Fading", "Fading", "Fading"]
 }
+
+test "a tape that was clicked before a silence strikes nothing after it" {
+  tab = playing_aloud()
+  tab.click(css(".mark:first-child"))
+  tab.press("escape")
+  tab.press("o")
+  tab.click("Pluck string 3")
+  wait(1s)
+  expect levels(tab) == [16, 16, 100, 16, 16, 16]
+}
