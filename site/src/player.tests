@@ -150,3 +150,39 @@ test "a tape that was clicked before a silence strikes nothing after it" {
   wait(1s)
   expect levels(tab) == [16, 16, 100, 16, 16, 16]
 }
+
+type Detour = stop(Stop) | key(Text) | drag
+
+test "a tape's tap comes only if nothing has called its journey off" {
+  set_time_limit(120s)
+  detour: Detour? = each(
+    none,
+    some(Detour.stop(:button)),
+    some(Detour.stop(:hiding)),
+    some(Detour.key("s")),
+    some(Detour.key("f")),
+    some(Detour.key("d")),
+    some(Detour.drag),
+  )
+  tab = playing_aloud()
+  tab.click(css(".mark:nth-child(5)"))  // This one is nearly under the guitar.
+  match detour {
+    none => {}
+    some(:stop(how)) => {
+      stop(tab, how)
+      tab.show()
+      tab.click("Switch on")
+    }
+    some(:key(key)) => tab.press(key)
+    some(:drag) => {
+      tab.point_at(css(".stage > svg"), 558.0, 292.0)
+      tab.pointer_down()
+      tab.point_at(css(".stage > svg"), 628.0, 292.0)
+      tab.pointer_up()
+    }
+  }
+
+  tab.click("Pluck string 3")
+  wait(1s)
+  expect levels(tab) == if detour is none { one_tap } else { [16, 16, 100, 16, 16, 16] }
+}
