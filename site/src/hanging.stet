@@ -46,7 +46,8 @@ pub type Hanging {
   twist: Sway = Sway {},
   // Where a hand is holding it, in meters from the amplifier.
   hand: Distance? = none,
-  is_steadied: Bool = false,
+  // It has been parked, and not dragged or shoved since.
+  pub readonly is_steadied: Bool = false,
   pub readonly fan_seconds: F64 = 0.0,
 }
 

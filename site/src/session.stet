@@ -21,7 +21,7 @@ pub var hanging = Hanging()
 pub var seconds = 0.0
 pub var taps = 0
 
-// This lets the player notice a silence that was over before it next looked.
+// This lets code that waits notice a silence that was over before it next looked.
 pub var silences = 0
 
 // These wait here until the rig collects them.

@@ -14,11 +14,14 @@ const travel_time = 900ms
 action hold_note(spot: SweetSpot) {
   restart if running
 
+  silences = session.silences
   session.park(spot.hook)
   await sleep(travel_time)
+  has_arrived = @parked_at == spot.hook and session.hanging.is_steadied
+  if not has_arrived or session.silences != silences { return }
 
   // A howl that began elsewhere can hang on against a better one, so that's stopped by hand.
-  if @parked_at == spot.hook and session.howl?.note != spot.note {
+  if session.howl?.note != spot.note {
     session.strike(:palm)
     session.strike(:tap)
   }
