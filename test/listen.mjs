@@ -54,4 +54,21 @@ await withSound(async ({ run, send, hears }) => {
     assert(await run(press, "Switch on"));
     await hears("it howls again", isHowling);
   }
+
+  // A phone does this for a call, and may or may not give the sound back afterward.
+  for (const isGivenBack of [false, true]) {
+    await run(() => ear.context.suspend());
+    await eventually("an interruption switches it off", () =>
+      run(() => document.querySelector(".caption").textContent.includes("Switch on")),
+    );
+    if (isGivenBack) {
+      await run(() => ear.context.resume());
+      await hears("the howl doesn't come back by itself", ({ peak }) => peak === 0);
+    }
+
+    assert(await run(press, "Switch on"));
+    await eventually("the sound is running", () => run(() => ear.context.state === "running"));
+    await sleep(300); // Until then, the analyser holds sound from before the interruption.
+    await hears("it howls after the interruption", isHowling);
+  }
 });
