@@ -12,7 +12,8 @@ Press **Switch on**, and a fan sways the guitar from one howl to the next.
 - **The tape on the floor** marks where a note will howl. Click a piece to go there and hold it.
 - **The strings** below show their shapes, and light up while they're feeding themselves. Each can
   be muted or plucked. There are four tunings and three pickups.
-- **Silence**, or Escape, stops everything. So does hiding the tab. The other keys are on the page.
+- **Silence**, or Escape, stops everything. So does hiding the tab, or an interruption of the sound
+  such as a phone call. The other keys are on the page.
 
 It's written in Stet, whose pages are experimental. It has been tried only in Chromium. Sound needs
 https or localhost, and without it the page says so and shows the strings anyway.

@@ -12,6 +12,13 @@ pub fn resume(context: AudioContext) -> Bool {
   true
 }
 
+pub fn wait_for_interruption(context: AudioContext) {
+  loop {
+    _ = await context.next_statechange()
+    if context.state != :running { return }
+  }
+}
+
 pub type Fader { context: AudioContext, node: GainNode }
 
 // Puts a fader, which starts closed, between a source and the loudspeakers.

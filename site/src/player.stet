@@ -51,6 +51,17 @@ action wake() {
   if not await output.resume(context) { @has_no_sound = true }
 }
 
+// Otherwise the page would show a howl that nobody hears, and that might come back unasked.
+task silence_when_interrupted {
+  run while @audio is not none and not @has_no_sound
+
+  context = @audio else return
+  loop {
+    await output.wait_for_interruption(context)
+    session.silence()
+  }
+}
+
 task play_aloud {
   run while @audio is not none and not @has_no_sound
 
