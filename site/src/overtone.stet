@@ -69,6 +69,7 @@ pub fn Overtone.is_still(self) -> Bool { @position == 0.0 and @velocity == 0.0 }
 pub fn Overtone.energy(self) -> F64 { @position * @position + @velocity * @velocity }
 
 pub fn Overtone.level(self) -> F64 {
+  claim identical(result, @energy().sqrt())
   claim result >= 0.0 and if @is_still() { result == 0.0 }
 
   @energy().sqrt()

@@ -92,16 +92,21 @@ pub spec fn Reading.is_at_rest(self) -> Bool {
   }
 }
 
-pub fn Reading.of(guitar: Guitar, setup: Setup) -> Reading {
-  claim result.strings.size == string_count
-  claim every i in 0..string_count { result.strings[i].shows_mute(guitar.strings[i].is_muted) }
-  claim every i in 0..string_count {
+// Whether it has each overtone's real level, and shows just the right ones as feeding themselves.
+pub spec fn Reading.is_true_to(self, guitar: Guitar, setup: Setup) -> Bool {
+  every i in 0..string_count {
     every k in 0..overtone_count {
-      shown = result.strings[i].overtones[k]
+      shown = @strings[i].overtones[k]
       identical(shown.level, guitar.strings[i].overtones[k].level())
         and (shown.activity == :feeding) == feeds_itself(guitar, setup, i, k)
     }
   }
+}
+
+pub fn Reading.of(guitar: Guitar, setup: Setup) -> Reading {
+  claim result.strings.size == string_count
+  claim every i in 0..string_count { result.strings[i].shows_mute(guitar.strings[i].is_muted) }
+  claim result.is_true_to(guitar, setup)
 
   loudest = loudest_level(guitar)
   Reading.build(setup, (i, k) => {
@@ -173,6 +178,9 @@ fn Reading.build(setup: Setup, measure: fn(Int, Int) -> (F64, Activity)) -> Read
 pub fn StringReading.lead(self) -> OvertoneReading {
   claim any overtone in @overtones { identical(overtone, result) }
   claim every overtone in @overtones { Int(overtone.activity) <= Int(result.activity) }
+  claim every overtone in @overtones {
+    overtone.activity != result.activity or overtone.level <= result.level
+  }
 
   @overtones.max_by(overtone => (Int(overtone.activity), overtone.level))
     else panic("a string has overtones")
@@ -182,6 +190,14 @@ pub fn StringReading.lead(self) -> OvertoneReading {
 pub fn Reading.howl(self) -> OvertoneReading? {
   claim if result is some(howl) {
     howl.activity == :feeding and any string in @strings { identical(string.lead(), howl) }
+  }
+
+  claim if result is some(howl) {
+    every string in @strings {
+      every overtone in string.overtones {
+        overtone.activity != :feeding or overtone.level <= howl.level
+      }
+    }
   }
 
   claim if result is none {

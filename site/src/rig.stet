@@ -112,6 +112,10 @@ pub fn Rig.is_on(self) -> Bool { @circuit is not none }
 
 pub fn Rig.reading(self) -> Reading? {
   claim (result is none) == not @is_on()
+  claim if result is some(reading) and @circuit is some(circuit) {
+    reading.is_true_to(circuit.guitar, circuit.setup)
+  }
+
   claim if result is some(reading) {
     every muted: [Bool; 6] {
       if @mutes(muted) { reading.shows_mutes(muted) }
