@@ -9,7 +9,7 @@ Press **Switch on**, and a fan sways the guitar from one howl to the next.
 
 - **Drag the guitar** to swing it, and **click it** to tap its body. Drag the hook to move it, and
   the ring to turn it. Edge on it goes quiet, and with its back turned it finds other notes.
-- **The tape on the floor** marks where a note will howl. Click a piece to go there and hold it.
+- **The tape on the floor** marks where a note should howl. Click a piece to go there and hold it.
 - **The strings** below show their shapes, and light up while they're feeding themselves. Each can
   be muted or plucked. There are four tunings and three pickups.
 - **Silence**, or Escape, stops everything. So does hiding the tab, or an interruption of the sound
@@ -22,6 +22,20 @@ https or localhost, and without it the page says so and shows the strings anyway
     stet prove --thorough
     stet test --thorough --scripts     # some of these need Chromium
     stet release                       # writes the site to site/dist
+
+## Questions for the owner
+
+- **How strict should "Feeding itself" be?** It takes 85% of an overtone's losses, averaged over a
+  tenth of a second. So a note that's dying very slowly is lit, and a string that was ringing along
+  can light for about that tenth when the one that drove it is muted. At 95% those would be rarer,
+  but a swaying guitar would be lit about a fifth less, and flicker more.
+- **Should every button take a second finger?** Silence does. The mutes and the rest wait for a
+  click, which a browser doesn't send while another finger is holding the guitar. They could act as
+  soon as they're touched, but then a scroll that began on one would press it.
+- **Should the keyboard hold the guitar beyond the rail?** A pointer can hold it anywhere from 0.25 m
+  to 2.25 m. Keys and the slider keep it from 0.5 m to 1.9 m, and can only swing it through the rest.
+- **May the tape be wrong now and then?** In a trial of 1,059 marks at random settings, 3 settled on
+  another note, all with the gain near 10 or above. It could mark fewer places there.
 
 ## The rules that it keeps
 
@@ -67,6 +81,9 @@ starts afresh.
   reverberation left. It then makes only zeros until it's told to switch on.
 - Only tested, with sound and without: that Silence, Escape and hiding the tab tell it so. The page
   first fades the sound for about a twentieth of a second, so that it doesn't click.
+- Only tested: that Silence takes a second finger or a press that slips, that it calls off a tape's
+  tap, and that an interruption does as Silence does. That test suspends the sound in Chromium, and
+  no real phone has been tried.
 
 ### Between the page and the rig
 
@@ -85,11 +102,12 @@ that share its note. One that's only kept going by a howl, or by another string 
 it isn't judged for the next twentieth of a second.
 
 - Proved: a reading of the rig has each overtone's real level, and has it as feeding itself exactly
-  when it meets that definition. The howl that's named is one that's feeding itself, and there's none
-  only if no overtone is.
-- Only tested: the average over "lately", the other labels, the notes' names and all that's drawn.
-  The tape is a forecast from the loop's gain, which tests compare with the real rig for every tuning
-  and pickup, though only at a few angles.
+  when it meets that definition. The howl that's named is the loudest that's feeding itself, and
+  there's none only if no overtone is.
+- Only tested: the averages over "lately", for an overtone and for its note, and that no strike lights
+  a string when the gain is clearly too low to howl. So are the other labels, the notes' names and all
+  that's drawn. The tape is a forecast from the loop's gain, which tests compare with the real rig for
+  every tuning and pickup, though only at a few angles and gains.
 
 ### Where the checks stop
 
