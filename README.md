@@ -23,19 +23,15 @@ https or localhost, and without it the page says so and shows the strings anyway
     stet test --thorough --scripts     # some of these need Chromium
     stet release                       # writes the site to site/dist
 
-## Questions for the owner
+## Limits
 
-- **How strict should "Feeding itself" be?** It takes 85% of an overtone's losses, averaged over a
-  tenth of a second. So a note that's dying very slowly is lit, and a string that was ringing along
-  can light for about that tenth when the one that drove it is muted. At 95% those would be rarer,
-  but a swaying guitar would be lit about a fifth less, and flicker more.
-- **Should every button take a second finger?** Silence does. The mutes and the rest wait for a
-  click, which a browser doesn't send while another finger is holding the guitar. They could act as
-  soon as they're touched, but then a scroll that began on one would press it.
-- **Should the keyboard hold the guitar beyond the rail?** A pointer can hold it anywhere from 0.25 m
-  to 2.25 m. Keys and the slider keep it from 0.5 m to 1.9 m, and can only swing it through the rest.
-- **May the tape be wrong now and then?** In a trial of 1,059 marks at random settings, 3 settled on
-  another note, all with the gain near 10 or above. It could mark fewer places there.
+- "Feeding itself" takes 85% of an overtone's losses, averaged over a tenth of a second. So a note
+  that's dying very slowly is lit, and a string that was ringing along can light for about that tenth
+  when the one that drove it is muted.
+- The keys and the slider keep the guitar on the rail, from 0.5 m to 1.9 m. Only a pointer can hold it
+  beyond, from 0.25 m to 2.25 m.
+- The tape is a forecast, and may now and then be wrong with the gain near 10 or above. In a trial of
+  1,059 marks at random settings, 3 settled on another note.
 
 ## The rules that it keeps
 
