@@ -100,10 +100,11 @@ it isn't judged for the next twentieth of a second.
 - Proved: a reading of the rig has each overtone's real level, and has it as feeding itself exactly
   when it meets that definition. The howl that's named is the loudest that's feeding itself, and
   there's none only if no overtone is.
-- Only tested: the averages over "lately", for an overtone and for its note, and that no strike lights
-  a string when the gain is clearly too low to howl. So are the other labels, the notes' names and all
-  that's drawn. The tape is a forecast from the loop's gain, which tests compare with the real rig for
-  every tuning and pickup, though only at a few angles and gains.
+- Only tested: that "lately" is a tenth of a second, for an overtone and for its note, that the wait
+  after a strike is a twentieth, and that no strike lights a string when the gain is clearly too low
+  to howl. So are the other labels, the notes' names and all that's drawn. The tape is a forecast
+  from the loop's gain, which tests compare with the real rig for every tuning and pickup, though
+  only at a few angles and gains.
 
 ### Where the checks stop
 

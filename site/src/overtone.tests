@@ -43,6 +43,36 @@ test "the payback is the share of its losses that came back" {
   expect fed_back(gain).payback().is_near(gain / 0.5, 0.03)
 }
 
+// Sends back very nearly what it loses, which keeps its level steady.
+fn sustain(edit overtone: Overtone, samples: Int) {
+  for _ in 0..samples { overtone.advance(overtone.signal() * 0.5) }
+}
+
+test "it isn't judged for a twentieth of a second after a strike, and then it is" {
+  sample_rate = each(12000, 48000)
+  var overtone = Overtone(voice, sample_rate)
+  for strength in [0.01, 0.5] {
+    overtone.displace(strength)
+    sustain(edit overtone, sample_rate * 49 / 1000)
+    expect overtone.payback() == 0.0
+    sustain(edit overtone, sample_rate * 2 / 1000)
+    expect overtone.payback().is_near(1.0, 0.03)
+  }
+}
+
+// In a tenth of a second the old accounts fall to 1/e of their weight. The new losses, which fade
+// at 6 nepers a second, come to (e^-0.6 - e^-1) / 0.4. That leaves 0.449 of the payback.
+test "the payback is averaged over a tenth of a second" {
+  sample_rate = each(12000, 48000)
+  var overtone = Overtone(voice, sample_rate)
+  overtone.displace(0.5)
+  sustain(edit overtone, sample_rate)
+  steady = overtone.payback()
+  for _ in 0..sample_rate / 10 { overtone.advance(0.0) }
+  expect (overtone.payback() / steady).is_near(0.449, 0.005)
+  expect (joint_payback([overtone, overtone]) / steady).is_near(0.449, 0.005)
+}
+
 test "loud sound at another pitch hardly moves it" {
   var overtone = Overtone(voice, rate)
   for i in 0..rate { overtone.advance((tau * 500.0 * F64(i) / F64(rate)).sin()) }

@@ -120,3 +120,12 @@ test "with the gain a little too low to howl, no strike shows a string as feedin
     for _ in 0..50 { expect read_after(edit rig, 12ms).howl() is none }
   }
 }
+
+test "the lights come on soon after a tap, and go out soon after the guitar is turned away" {
+  var rig = tapped(at(0.78))
+  expect read_after(edit rig, 40ms).howl() is none
+  expect read_after(edit rig, 60ms).howl()?.note.name() == "A4"
+  expect read_after(edit rig, 2900ms).howl()?.note.name() == "A4"
+  rig.follow(at(0.78, degrees: 90.0), [])
+  expect read_after(edit rig, 70ms).howl() is none
+}
