@@ -1,31 +1,9 @@
 // These take the path with sound. A test's clock doesn't drive the audio thread, so the rig there
 // takes its orders and never moves on. Each string's level is then just the sum of what struck it.
-import test_tabs { BrowserTab, css, open_tab, role, wait }
-import ./visiting { activities }
+import test_tabs { BrowserTab, css, wait }
+import ./visiting { activities, levels, one_tap, playing_aloud }
 
 with test_tabs
-
-fn playing_aloud() -> BrowserTab {
-  tab = open_tab("/")
-  tab.set_frame_rate(20)
-  tab.click("Switch on")
-  wait(100ms)
-  expect tab.count(role(:alert)) == 0
-  tab
-}
-
-// The level of each string's fundamental in hundredths, once the rig has had time to answer.
-fn levels(tab: BrowserTab) -> List<Int> {
-  wait(60ms)
-  List.filled_by(6, i => {
-    style = tab.attribute(css(".string:nth-child({i + 1}) .lamp:first-child"), "style") else ""
-    rest = style.cut_text("--level:").1 else panic("a lamp has a level")
-    level = rest.cut(';').0.trim().to_float() else panic("a level is a number")
-    (level * 100.0).round().to_int_clamped()
-  })
-}
-
-const one_tap: List<Int> = List.filled(6, 16)
 
 test "each mute, by its button or its key, stops its own string in the rig and no other" {
   set_time_limit(120s)

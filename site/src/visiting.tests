@@ -1,5 +1,5 @@
 // Helpers for the tests that open the page.
-import test_tabs { BrowserTab, css, open_tab, wait }
+import test_tabs { BrowserTab, css, open_tab, role, wait }
 import ./player { Audio }
 
 // A test's clock doesn't drive the audio thread. With no sound, the page runs the same rig itself.
@@ -37,3 +37,26 @@ pub fn caption(tab: BrowserTab) -> Text { tab.texts(css(".howl")).join("") }
 pub fn shown(tab: BrowserTab, slider: Str) -> Text {
   tab.attribute(slider, "aria-valuetext") else ""
 }
+
+// With sound, the rig never moves on, so a string's level is the sum of what has struck it.
+pub fn playing_aloud() -> BrowserTab {
+  tab = open_tab("/")
+  tab.set_frame_rate(20)
+  tab.click("Switch on")
+  wait(100ms)
+  expect tab.count(role(:alert)) == 0
+  tab
+}
+
+// The level of each string's fundamental in hundredths, once the rig has had time to answer.
+pub fn levels(tab: BrowserTab) -> List<Int> {
+  wait(60ms)
+  List.filled_by(6, i => {
+    style = tab.attribute(css(".string:nth-child({i + 1}) .lamp:first-child"), "style") else ""
+    rest = style.cut_text("--level:").1 else panic("a lamp has a level")
+    level = rest.cut(';').0.trim().to_float() else panic("a level is a number")
+    (level * 100.0).round().to_int_clamped()
+  })
+}
+
+pub const one_tap: List<Int> = List.filled(6, 16)
