@@ -1,4 +1,4 @@
-import test_tabs { BrowserTab, css, wait }
+import test_tabs { BrowserTab, css, open_tab, wait }
 import ./visiting { levels, one_tap, playing_aloud }
 
 with test_tabs
@@ -103,4 +103,144 @@ test "a second finger that slides off a mute mutes nothing, and the first keeps 
   tab.finger_move("Mute string 1", x, y, finger: 2)
   tab.finger_up(finger: 2)
   expect muted_strings(tab) == [] and levels(tab) == one_tap and still_steers(tab)
+}
+
+type OtherHand = away | on_the_guitar | on_the_wall | on_a_slider
+
+fn rest(tab: BrowserTab, hand: OtherHand) {
+  match hand {
+    :away => {}
+    :on_the_guitar => hold_guitar(tab)
+    :on_the_wall => tab.finger_down(picture, 900.0, 292.0)
+    :on_a_slider => tab.finger_down("Volume", tab.bounding_box("Volume").width / 2.0, 8.0)
+  }
+}
+
+// All that can be pressed, with one tape for them all, in an order in which each press shows.
+fn buttons() -> List<Text> {
+  var names: List<Text> = ["Swing", "Tap", "Fan"]
+  for string in 1..=6 {
+    names.append(["Pluck string {string}", "Mute string {string}"])
+  }
+
+  for string in [1, 4, 5] { names.push("Mute string {string}") }
+  names.append(["Open G", "DADGAD", "E minor", "Standard", "Neck", "Bridge", "Middle"])
+  names + ["Keys", "Why does it howl?", "Silence", "Switch on", css(".mark:first-child")]
+}
+
+// What the page shows after each of them in turn. The ruler is left out, since it depends on just
+// when the frames fall, so Swing has a test of its own.
+fn press_them_all(hand: OtherHand, press: fn(BrowserTab, Str)) -> List<Text> {
+  tab = playing_aloud()
+  tab.resize(1280, 1400)
+  expect tab.count(css("button:not(.mark), summary")) == Set.of(buttons()).size - 2
+  rest(tab, hand)
+  var shown = List<Text>()
+  for button in buttons() {
+    press(tab, button)
+    struck = if button == "Tap" or button.starts_with("Pluck") { levels(tab) } else { [] }
+    wait(60ms)
+    shown.push("{struck} {tab.screen().lines().filter(line => not line.contains("ms late"))}")
+  }
+
+  tab.close()
+  shown
+}
+
+test "a finger does just what a click does, on every button and wherever the other hand is" {
+  set_time_limit(300s)
+  clicked = press_them_all(:away, (tab, button) => tab.click(button))
+  var missed = List<Text>()
+  for hand in OtherHand.all {
+    touched = press_them_all(hand, (tab, button) => touch(tab, button))
+    for i, button in buttons() {
+      if touched[i] == clicked[i] { continue }
+      missed.push("{button}, with the other hand {hand.name}")
+      break
+    }
+  }
+
+  expect missed == []
+}
+
+test "Swing takes a second finger" {
+  tab = open_tab("/")
+  rest(tab, :on_the_wall)
+  touch(tab, "Swing")
+  wait(1s)
+  expect tab.has_text(css(".ruler"), "1.40 m")
+}
+
+test "a press counts when the finger lifts, however long it stayed and wherever it slid meanwhile" {
+  set_time_limit(120s)
+  tab = playing_aloud()
+  rest(tab, each(OtherHand.away, :on_the_guitar))
+  land(tab, "Pluck string 1")
+  tab.finger_move("Pluck string 1", 200.0, 12.0, finger: 2)
+  wait(2s)
+  expect levels(tab) == one_tap
+  tab.finger_up(finger: 2)
+  expect levels(tab) == [100, 16, 16, 16, 16, 16]
+}
+
+test "a finger that only just slides off, or that's interrupted, presses nothing" {
+  set_time_limit(120s)
+  tab = playing_aloud()
+  rest(tab, each(OtherHand.away, :on_the_guitar))
+  tab.finger_down("Mute string 1", 3.0, 12.0, finger: 2)
+  tab.finger_move("Mute string 1", -5.0, 12.0, finger: 2)
+  tab.finger_up(finger: 2)
+  land(tab, "Mute string 2")
+  tab.cancel_touch()
+  expect muted_strings(tab) == []
+}
+
+test "no scroll presses a button, even one that comes back, or that a second finger joins" {
+  set_time_limit(120s)
+  tab = playing_aloud()
+  tab.resize(390, 640)
+  land(tab, "Mute string 1", finger: 1)
+  tab.finger_move("Mute string 1", 15.0, -100.0)
+  tab.finger_move("Mute string 1", 15.0, 112.0)
+  tab.finger_up()
+  expect muted_strings(tab) == []
+
+  land(tab, "Mute string 1", finger: 1)
+  tab.finger_move("Mute string 1", 15.0, -30.0)
+  before = tab.bounding_box("Mute string 4").y
+  land(tab, "Mute string 4")
+  tab.finger_move("Mute string 4", 15.0, -8.0, finger: 2)
+  tab.finger_move("Mute string 1", 15.0, -20.0)
+  expect tab.bounding_box("Mute string 4").y < before - 10.0
+  tab.finger_move("Mute string 4", 15.0, 12.0, finger: 2)
+  tab.finger_up(finger: 2)
+  expect muted_strings(tab) == []
+
+  // Once the page is still, the finger that scrolled it doesn't stop another from pressing.
+  touch(tab, "Mute string 5")
+  tab.finger_up()
+  expect muted_strings(tab) == [5]
+}
+
+test "a tape takes a finger, but not one that scrolls the row of them on a phone" {
+  tab = playing_aloud()
+  tab.resize(320, 640)
+  mark = css(".mark:nth-child(5)")
+  before = tab.bounding_box(mark).x
+  land(tab, mark)
+  tab.finger_move(mark, -60.0, 12.0, finger: 2)
+  tab.finger_up(finger: 2)
+  expect tab.bounding_box(mark).x < before - 30.0 and is_pressed(tab, "Fan")
+  touch(tab, mark)
+  expect tab.attribute(mark, "aria-current") == "true" and not is_pressed(tab, "Fan")
+}
+
+test "Silence acts as it's touched, and not again when that finger lifts" {
+  tab = playing_aloud()
+  rest(tab, each(OtherHand.away, :on_the_guitar))
+  land(tab, "Silence")
+  expect tab.is_visible("Switch on")
+  tab.press("o")
+  tab.finger_up(finger: 2)
+  expect not tab.is_visible("Switch on")
 }
