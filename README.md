@@ -12,6 +12,7 @@ Press **Switch on**, and a fan sways the guitar from one howl to the next.
 - **The tape on the floor** marks where a note should howl. Click a piece to go there and hold it.
 - **The strings** below show their shapes, and light up while they're feeding themselves. Each can
   be muted or plucked. There are four tunings and three pickups.
+- **Both hands play** on a touch screen, so one can steer the guitar while the other damps it.
 - **Silence**, or Escape, stops everything. So does hiding the tab, or an interruption of the sound
   such as a phone call. The other keys are on the page.
 
@@ -32,6 +33,8 @@ https or localhost, and without it the page says so and shows the strings anyway
   beyond, from 0.25 m to 2.25 m.
 - The tape is a forecast, and may now and then be wrong with the gain near 10 or above. In a trial of
   1,059 marks at random settings, 3 settled on another note.
+- A finger can slide along a button and still press it. So a page that's zoomed in can't be panned
+  sideways by one finger from a button, other than a tape.
 
 ## The rules that it keeps
 
@@ -81,6 +84,13 @@ starts afresh.
   tap, and that an interruption does as Silence does. That test suspends the sound in Chromium, and
   no real phone has been tried.
 
+**One press of a button acts once, whatever the other hand is doing, and a scroll presses nothing but
+Silence.** A finger acts as it lifts, if it's still on the button. Silence acts as it's touched.
+
+- Only tested, with touch emulated in Chromium: that a finger does what a click does on each button,
+  that the guitar stays held meanwhile, and that a finger presses nothing if it slides off, scrolls,
+  stops a scroll or lands on a disabled button.
+
 ### Between the page and the rig
 
 - Proved: unless it's told to switch off, a rig is only ever sent controls and strikes just as the
@@ -125,7 +135,7 @@ It's all in site/src.
 |-|-|
 | The loop, with the claims | overtone, guitar_string, guitar, amp, air, body, speakers, and rig, which joins them |
 | Other plain rules | pitch, setup, hanging, reading, sweet_spots, scene, waves |
-| State and input | session, player (the audio thread), output (the fader), hands (the pointer), keys |
+| State and input | session, player (the audio thread), output (the fader), hands (the picture), fingers (the buttons), keys |
 | Views | app, stage, room_picture, guitar_picture, tape, board, panel |
 
 The physics is bent in three places. The strap swings slower than a real one, and the strings lose

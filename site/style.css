@@ -26,6 +26,10 @@ main {
   padding: 0 1rem 1rem;
 }
 
+/* Otherwise a finger that slid along a button would be taken for a scroll, with nowhere to go. */
+button,
+summary { touch-action: pan-y pinch-zoom; }
+
 /* The masthead stays in view, so that Silence is always one press away. */
 .masthead {
   position: sticky;

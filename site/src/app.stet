@@ -1,6 +1,7 @@
 // An electric guitar that hangs in front of its amplifier, and howls.
 import icons { Icon }
 import ./board { Board }
+import ./fingers
 import ./keys
 import ./overtone { Overtone }
 import ./panel { Panel }
@@ -23,10 +24,15 @@ claim never uses Overtone.displace except [Rig.follow]
 claim never uses Overtone.advance except [Rig.fill]
 
 view Page() {
-  <main on.keydown={keys.press(event)}>
+  <main
+    on.keydown={keys.press(event)}
+    on.touchstart={fingers.begin(event.handle)}
+    on.pointercancel={fingers.give_up()}
+    on.touchend={fingers.end(event.handle)}
+  >
     <header class="masthead">
       <h1>"Guitar Near the Amplifier"</h1>
-      // A second finger, or a press that slips, makes no click. The click is for the keyboard.
+      // This doesn't wait for a lift, so even a press that slips counts. The click is for keys.
       <button
         class="silence"
         aria-keyshortcuts="Escape"

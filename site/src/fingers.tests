@@ -63,6 +63,7 @@ test "a second finger doesn't pluck a muted string" {
   tab.click("Mute string 6")
   hold_guitar(tab)
   touch_at(tab, css(".string:last-child"), 200.0, 16.0)
+  expect levels(tab) == [16, 16, 16, 16, 16, 0]
   touch(tab, "Mute string 6")
   expect muted_strings(tab) == [] and levels(tab) == [16, 16, 16, 16, 16, 0]
   touch_at(tab, css(".string:last-child"), 200.0, 16.0)
@@ -132,7 +133,6 @@ fn buttons() -> List<Text> {
 // when the frames fall, so Swing has a test of its own.
 fn press_them_all(hand: OtherHand, press: fn(BrowserTab, Str)) -> List<Text> {
   tab = playing_aloud()
-  tab.resize(1280, 1400)
   expect tab.count(css("button:not(.mark), summary")) == Set.of(buttons()).size - 2
   rest(tab, hand)
   var shown = List<Text>()
@@ -148,7 +148,7 @@ fn press_them_all(hand: OtherHand, press: fn(BrowserTab, Str)) -> List<Text> {
 }
 
 test "a finger does just what a click does, on every button and wherever the other hand is" {
-  set_time_limit(300s)
+  set_time_limit(10m)
   clicked = press_them_all(:away, (tab, button) => tab.click(button))
   var missed = List<Text>()
   for hand in OtherHand.all {
@@ -233,6 +233,27 @@ test "a tape takes a finger, but not one that scrolls the row of them on a phone
   expect tab.bounding_box(mark).x < before - 30.0 and is_pressed(tab, "Fan")
   touch(tab, mark)
   expect tab.attribute(mark, "aria-current") == "true" and not is_pressed(tab, "Fan")
+}
+
+test "a press counts even if the other hand shifts its button a little" {
+  tab = playing_aloud()
+  mark = css(".mark:nth-child(4)")
+  before = tab.bounding_box(mark).x
+  land(tab, mark)
+  tab.type("Gain", "6")
+  expect tab.bounding_box(mark).x != before
+  tab.finger_up(finger: 2)
+  expect tab.attribute(mark, "aria-current") == "true"
+}
+
+test "two fingers on one mute each count as they lift" {
+  tab = playing_aloud()
+  land(tab, "Mute string 1", finger: 1)
+  land(tab, "Mute string 1")
+  tab.finger_up()
+  expect muted_strings(tab) == [1]
+  tab.finger_up(finger: 2)
+  expect muted_strings(tab) == []
 }
 
 test "Silence acts as it's touched, and not again when that finger lifts" {

@@ -20,6 +20,7 @@
   font-weight: 700;
   text-align: center;
   rotate: -2deg;
+  touch-action: manipulation;
 }
 
 .mark:nth-child(even) { rotate: 2deg; }

@@ -7,7 +7,7 @@ import { findChromium, withPage } from "./chromium.mjs";
 
 // This runs in the page. It copies whatever is connected to the loudspeakers into an analyser, the
 // rig's own output into another, and both into the meter.
-function eavesdrop() {
+export function eavesdrop() {
   const addModule = Worklet.prototype.addModule;
   Worklet.prototype.addModule = async function (...args) {
     await addModule.call(this, "/support/meter.mjs");

@@ -1,0 +1,72 @@
+#!/usr/bin/env node
+// Touches the built page in two ways that a page test can't: while a scroll is still coasting, and
+// before the browser has allowed any sound.
+import assert from "node:assert/strict";
+import { writeFileSync } from "node:fs";
+import { setTimeout as sleep } from "node:timers/promises";
+import { findChromium, withPage } from "./support/chromium.mjs";
+import { eavesdrop, eventually, isHowling, listen } from "./support/listening.mjs";
+
+const chromium = findChromium();
+if (!chromium) {
+  writeFileSync(process.env.SKIP_FILE, "There's no Chromium.");
+  process.exit(0);
+}
+
+await withPage(chromium, process.env.SITE, eavesdrop, async (_, send) => {
+  // Unlike the usual `run`, this doesn't count as a gesture, so only a finger can allow the sound.
+  const look = async (inPage, ...args) => {
+    const expression = `(${inPage})(...${JSON.stringify(args)})`;
+    return (await send("Runtime.evaluate", { expression, returnByValue: true })).result.value;
+  };
+  const touch = (type, ...touchPoints) => send("Input.dispatchTouchEvent", { type, touchPoints });
+  const middleOf = (selector) =>
+    look((it) => {
+      const { x, y, width, height } = document.querySelector(it).getBoundingClientRect();
+      return { x: x + width / 2, y: y + height / 2 };
+    }, selector);
+  const countMutes = () => look(() => document.querySelectorAll(".mute[aria-pressed=true]").length);
+
+  await send("Emulation.setDeviceMetricsOverride", { width: 390, height: 640, deviceScaleFactor: 1, mobile: true });
+  await send("Emulation.setTouchEmulationEnabled", { enabled: true, maxTouchPoints: 5 });
+  await eventually("the page is drawn", () => look(() => !!document.querySelector(".primary")));
+  await sleep(500);
+
+  const guitar = { ...(await middleOf(".guitar")), id: 1 };
+  const power = { ...(await middleOf(".primary")), id: 2 };
+  await touch("touchStart", guitar);
+  await touch("touchStart", guitar, power);
+  assert(!(await look(() => navigator.userActivation.hasBeenActive)));
+  await touch("touchEnd", power);
+  await eventually("a second finger switches the sound on", async () => isHowling(await look(listen)));
+  await touch("touchEnd");
+
+  // The last mute is made long, so that it's under the finger wherever the page has coasted to.
+  await look(() => {
+    document.querySelector(".string:last-child .mute").style.cssText = "height: 9000px; align-self: start";
+    addEventListener("touchstart", (event) => (window.wasCoasting = !event.cancelable));
+  });
+  const onTheMute = { x: (await middleOf(".mute")).x, y: 500 };
+  const changesTheMute = async () => {
+    const before = await countMutes();
+    await touch("touchStart", onTheMute);
+    await sleep(60);
+    await touch("touchEnd");
+    await sleep(300);
+    return (await countMutes()) !== before;
+  };
+
+  // On a busy machine the page may have stopped before the finger lands, so this tries again.
+  await eventually("a finger stops the page coasting, and presses nothing", async () => {
+    await look(() => scrollTo(0, 1000));
+    await touch("touchStart", { x: 200, y: 600 });
+    for (let y = 550; y >= 200; y -= 50) await Promise.all([touch("touchMove", { x: 200, y }), sleep(10)]);
+    await touch("touchEnd");
+    await sleep(100);
+    const isChanged = await changesTheMute();
+    if (!(await look(() => wasCoasting))) return false;
+    assert(!isChanged, "stopping a scroll pressed a button");
+    return true;
+  });
+  assert(await changesTheMute(), "the next touch didn't press it");
+});
