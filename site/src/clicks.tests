@@ -1,11 +1,13 @@
 // Listens for clicks, at the rate that the page plays at.
+import ./air { Pose }
 import ./amp { Gain }
 import ./guitar { Strike }
 import ./hanging { Hanging, Hook }
-import ./pitch { StringIndex }
-import ./playing { at }
+import ./pitch { StringIndex, Tuning }
+import ./playing { at, peak }
 import ./rig { Controls, Rig }
-import ./setup { Pickup }
+import ./setup { Pickup, Setup }
+import ./speakers { Volume }
 
 const rate = 48000
 
@@ -52,18 +54,30 @@ fn howling(controls: Controls) -> Session {
   session
 }
 
-type Change = mute(StringIndex) | pickup(Pickup) | gain(Gain) | tape(Hook)
+type Change =
+  | mute(StringIndex)
+  | mute_all
+  | pickup(Pickup)
+  | tuning(Tuning)
+  | gain(Gain)
+  | volume(Volume)
+  | place(Hook, degrees: i8)
+  | tape(Hook)
 
-fn Session.make(edit self, change: Change) {
+// Sets the controls, and returns the strikes to send with them.
+fn Session.work(edit self, change: Change) -> List<Strike> {
   match change {
     :mute(string) => @controls.muted[string] = not @controls.muted[string]
+    :mute_all => @controls.muted = [true; 6]
     :pickup(pickup) => @controls.setup.pickup = pickup
+    :tuning(tuning) => @controls.setup.tuning = tuning
     :gain(gain) => @controls.gain = gain
-    :tape(hook) => {
-      @travel(hook)
-      @rig.follow(@controls, [:palm, :tap])
-    }
+    :volume(volume) => @controls.volume = volume
+    :place(distance, degrees) => @controls.pose = Pose { distance, degrees: F64(degrees) }
+    :tape(_) => return [:palm, :tap]
   }
+
+  []
 }
 
 // Moves the guitar as the page does, for as long as a tape waits for it.
@@ -83,8 +97,9 @@ fn Session.travel(edit self, hook: Hook) {
 // How many times as sharp a change is as the steady sound before or after it, whichever is sharper.
 fn Session.sharpness_of(edit self, change: Change) -> F64 {
   before = @steady_edge()
-  @make(change)
-  @play(200ms)
+  if change is :tape(hook) { @travel(hook) }
+  strikes = @work(change)
+  @play(200ms, strikes: strikes)
   during = @take_edge()
   @play(1s)
   during / max(before, @steady_edge())
@@ -105,5 +120,97 @@ test "no control clicks in the A4 howl, wherever in its cycle it's worked" {
       expect session.howl() == "A4"
       expect session.rig.reading()?.strings[4].lead().activity == :feeding
     }
+  }
+}
+
+// A change may wake other notes that come and go, so here it's compared with the sound just before
+// it and just after it.
+test "no control clicks, whatever is sounding" (
+  setup: Setup,
+  muted: [Bool; 6],
+  hook: Hook,
+  degrees: u8,
+  gain: Gain,
+  moment: u8,
+  change: Change,
+) {
+  set_time_limit(120s)
+  var session = howling(Controls { ..at(hook, degrees: F64(degrees)), setup, muted, gain })
+  if change is :tape(goal) { session.travel(goal) }
+  session.play_frames(moment)
+  before = session.steady_edge()
+  strikes = session.work(change)
+  session.play(50ms, strikes: strikes)
+  during = session.take_edge()
+  expect during <= 2.0 * max(before, session.steady_edge())
+}
+
+test "each control is about as smooth as Silence, in low howls and high ones" {
+  set_time_limit(120s)
+  (hook, gain) = each((0.57, 7.0), (0.68, 11.0), (0.95, 4.0), (1.55, 9.0))
+  steady = howling(Controls { ..at(hook), gain })
+  expect steady.howl() != "nothing"
+  var changes = List.filled_by(6, i => Change.mute(i))
+  changes.append([:mute_all, :pickup(:neck), :pickup(:bridge), :tuning(:open_g), :tuning(:e_minor)])
+  changes.append([:gain(0.0), :gain(11.0), :volume(0), :volume(100), :tape(0.8)])
+  var sharp = List<Change>()
+  for change in changes {
+    var session = copy steady
+    if session.sharpness_of(change) > 1.4 { sharp.push(change) }
+  }
+
+  expect sharp == []
+}
+
+test "changes that come on each other's heels don't click" {
+  flurry: List<Change> = each(
+    List.filled_by(6, i => Change.mute(i)),
+    List.filled(7, Change.mute(3)),
+    List.filled_by(9, i => Change.pickup(Pickup.all[i % 3])),
+    List.filled_by(9, i => Change.gain(F64(i % 2) * 7.0)),
+    [Change.tuning(:open_g), :mute(3), :tape(0.8), :pickup(:bridge), :gain(5.0), :mute_all],
+  )
+  var session = howling(at(0.8))
+  before = session.steady_edge()
+  for change in flurry {
+    strikes = session.work(change)
+    session.play(12ms, strikes: strikes)
+  }
+
+  session.play(100ms)
+  expect session.take_edge() <= 2.0 * before
+}
+
+fn Session.peak(self) -> F64 { peak(@sound.map(sample => F64(sample))) }
+
+// The peaks here and below were measured with no smoothing at all.
+test "a steady howl has its note and its loudness" {
+  (hook, gain, note, loudness) =
+    each((0.8, 7.0, "A4", 0.189), (0.57, 11.0, "D5", 0.157), (0.95, 4.0, "E4", 0.056))
+  var session = howling(at(hook))
+  session.controls.gain = gain
+  session.play(3s)
+  _ = session.steady_edge()
+  session.play(100ms)
+  expect session.howl() == note and session.peak().is_near(loudness, 0.001)
+}
+
+// What a strike adds to the sound in its first millisecond, while two other strings are ringing.
+fn attack(strike: Strike, change: Change?) -> F64 {
+  var plain = Session { rig: Rig(rate), controls: Controls { ..at(0.8, degrees: 90.0), gain: 2.0 } }
+  plain.play(200ms, strikes: [:pluck(3), :pluck(4)])
+  _ = plain.take_edge()
+  others = if change is some(it) { plain.work(it) } else { [] }
+  var struck = copy plain
+  plain.play(1ms, strikes: others)
+  struck.play(1ms, strikes: others + [strike])
+  peak(List.filled_by(plain.sound.size, i => F64(struck.sound[i] - plain.sound[i])))
+}
+
+test "a tap or a pluck has its attack, even along with another control" {
+  (strike, alone) = each((Strike.tap, 0.00447), (Strike.pluck(0), 0.0149))
+  expect attack(strike, none).is_near(alone, alone / 100.0)
+  for change in [Change.mute(3), :tuning(:e_minor), :gain(2.2), :tape(0.8)] {
+    expect attack(strike, change) > 0.8 * alone
   }
 }

@@ -1,7 +1,7 @@
 // These take the path with sound. A test's clock doesn't drive the audio thread, so the rig there
 // takes its orders and never moves on. Each string's level is then just the sum of what struck it.
 import test_tabs { BrowserTab, css, wait }
-import ./visiting { activities, levels, one_tap, playing_aloud }
+import ./visiting { activities, levels, one_tap, playing_aloud, shown }
 
 with test_tabs
 
@@ -111,6 +111,19 @@ test "Silence counts even if it's switched on again before the rig has heard of 
   tab.press("o")
   wait(100ms)
   expect levels(tab) == one_tap
+}
+
+test "a mute and a gain that are set along with Silence are kept, and nothing else is" {
+  tab = playing_aloud()
+  tab.click("Pluck string 3")
+  expect levels(tab)[2] == 100
+  tab.click("Mute string 4")
+  tab.type("Gain", "11")
+  tab.click("Silence")
+  wait(100ms)
+  tab.click("Switch on")
+  expect levels(tab) == [16, 16, 16, 0, 16, 16] and activities(tab)[3] == "Muted"
+  expect shown(tab, "Gain") == "11.0"
 }
 
 test "a string is shown as muted at once, before the rig has answered" {

@@ -85,6 +85,39 @@ test "silence is complete at once, and nothing of the howl comes back afterward"
   expect peak(play(edit rig, 50ms)) < hushed
 }
 
+test "six mutes soon give the amplifier nothing, leave only the hiss, and let the howl grow back" {
+  all_muted = Controls { ..at(0.8), muted: [true; 6] }
+  var rig = tapped(at(0.8)), never_played = tapped(all_muted)
+  expect peak(play(edit rig, 3s)) > howling
+  rig.follow(all_muted, [])
+  _ = play(edit rig, 100ms)
+  var guitar = copy rig.circuit?.guitar else panic("the rig is on")
+  expect guitar.advance(1.0) == 0.0
+
+  _ = play(edit rig, 4900ms)
+  _ = play(edit never_played, 8s)
+  (left, hiss) = (play(edit rig, 100ms), play(edit never_played, 100ms))
+  expect 0.0 < peak(hiss) < hushed
+  expect peak(List.filled_by(hiss.size, i => left[i] - hiss[i])) < 1e-6
+
+  rig.follow(at(0.8), [])
+  _ = play(edit rig, 3s)
+  regrown = play(edit rig, 100ms)
+  expect peak(regrown) > howling and strongest_hertz(regrown) == 440
+}
+
+test "a silence just after a mute and a turn of the gain leaves nothing of either under way" {
+  changed = Controls { ..at(0.8), gain: 11.0, muted: [false, false, false, true, false, false] }
+  var rig = tapped(at(0.8)), fresh = tapped(changed)
+  _ = play(edit rig, 3s)
+  rig.follow(changed, [])
+  _ = play(edit rig, each(0ms, 12ms))
+  rig.follow(Controls {}, [])
+  expect peak(play(edit rig, 100ms)) == 0.0
+  rig.follow(changed, [:tap])
+  expect play(edit rig, 200ms) == play(edit fresh, 200ms)
+}
+
 test "the worst that a player can do, at any rate, is loud but under the ceiling" {
   var rig = Rig(each(8000, 44100, 96000)), block = List.filled(2048, F32(0.0)), highest = 0.0
   for i in 0..40 {

@@ -3,11 +3,16 @@
 registerProcessor(
   "meter",
   class extends AudioWorkletProcessor {
-    totals = { peak: 0, mostRaised: 0 };
+    // `edge` is the largest second difference since the meter was last read.
+    totals = { peak: 0, mostRaised: 0, edge: 0 };
+    lastTwo = [[0, 0], [0, 0]];
 
     constructor() {
       super();
-      this.port.onmessage = () => this.port.postMessage(this.totals);
+      this.port.onmessage = () => {
+        this.port.postMessage(this.totals);
+        this.totals.edge = 0;
+      };
     }
 
     process([rig, heard]) {
@@ -16,6 +21,10 @@ registerProcessor(
           const raised = Math.abs(sample) - Math.abs(rig[ear]?.[i] ?? 0);
           this.totals.peak = Math.max(this.totals.peak, Math.abs(sample));
           this.totals.mostRaised = Math.max(this.totals.mostRaised, raised);
+          const last = this.lastTwo[ear];
+          this.totals.edge = Math.max(this.totals.edge, Math.abs(sample - 2 * last[1] + last[0]));
+          last[0] = last[1];
+          last[1] = sample;
         }),
       );
       return true;
