@@ -84,6 +84,15 @@ starts afresh.
   tap, and that an interruption does as Silence does. That test suspends the sound in Chromium, and
   no real phone has been tried.
 
+**Working a control doesn't click.** The gain takes a twenty-fifth of a second to reach a new value. A
+mute, a pickup, a tuning or a tape changes the strings at once, and the listener hears the old sound
+fade into the new over that same time. That fade is outside the loop, so it feeds nothing back. A
+tape's tap fades in with it, and the player's own taps and plucks keep their attack.
+
+- Only tested: that a change's edge, which is the largest second difference of the samples, is at most
+  twice that of the sound before or after it. That's tried with drawn settings and changes, and on the
+  built page. So are the attack, the gain's timing, and the notes and loudness of a few steady howls.
+
 **One press of a button acts once, whatever the other hand is doing, and a scroll presses nothing but
 Silence.** A finger acts as it lifts, if it's still on the button. Silence acts as it's touched.
 
@@ -124,8 +133,8 @@ plays the rig at random to look for one. The proofs about the page's own tasks r
 experimental model of a page.
 
 A page test's clock doesn't drive the audio thread. So most of them run the rig without sound, and
-those in player.tests send orders to an audible rig that never moves on. test/listen.mjs and
-test/strings.mjs measure what the built page really plays. Nobody has yet judged it by ear.
+those in player.tests send orders to an audible rig that never moves on. The scripts in test/
+measure what the built page really plays. Nobody has yet judged it by ear.
 
 ## The code
 
@@ -134,6 +143,7 @@ It's all in site/src.
 | Part | Files |
 |-|-|
 | The loop, with the claims | overtone, guitar_string, guitar, amp, air, body, speakers, and rig, which joins them |
+| Keeping clicks out | fade, seams |
 | Other plain rules | pitch, setup, hanging, reading, sweet_spots, scene, waves |
 | State and input | session, player (the audio thread), output (the fader), hands (the picture), fingers (the buttons), keys |
 | Views | app, stage, room_picture, guitar_picture, tape, board, panel |

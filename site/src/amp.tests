@@ -27,3 +27,16 @@ test "a sudden bang stays within the loudspeaker's reach" (signals: List<i16>) {
   var amp = Amp(11.0, rate)
   for signal in signals { expect amp.amplify(F64(signal)).abs() < 1.0 }
 }
+
+test "a new gain has its full effect within a tenth of a second, however often it's repeated" (
+  first: Gain,
+  second: Gain,
+) {
+  var turned = Amp(first, rate), steady = Amp(second, rate)
+  for _ in 0..rate / 10 {
+    turned.set_gain(second, rate)
+    _ = (turned.amplify(0.5), steady.amplify(0.5))
+  }
+
+  expect turned.amplify(0.5) == steady.amplify(0.5)
+}

@@ -2,7 +2,7 @@
 import ./air { Pose }
 import ./amp { Gain }
 import ./guitar { Strike }
-import ./hanging { Hanging, Hook }
+import ./hanging { Degrees, Hanging, Hook }
 import ./pitch { StringIndex, Tuning }
 import ./playing { at, peak }
 import ./rig { Controls, Rig }
@@ -61,7 +61,7 @@ type Change =
   | tuning(Tuning)
   | gain(Gain)
   | volume(Volume)
-  | place(Hook, degrees: i8)
+  | place(Hook, Degrees)
   | tape(Hook)
 
 // Sets the controls, and returns the strikes to send with them.
@@ -73,7 +73,7 @@ fn Session.work(edit self, change: Change) -> List<Strike> {
     :tuning(tuning) => @controls.setup.tuning = tuning
     :gain(gain) => @controls.gain = gain
     :volume(volume) => @controls.volume = volume
-    :place(distance, degrees) => @controls.pose = Pose { distance, degrees: F64(degrees) }
+    :place(distance, degrees) => @controls.pose = Pose { distance, degrees }
     :tape(_) => return [:palm, :tap]
   }
 
@@ -129,13 +129,13 @@ test "no control clicks, whatever is sounding" (
   setup: Setup,
   muted: [Bool; 6],
   hook: Hook,
-  degrees: u8,
+  degrees: Degrees,
   gain: Gain,
   moment: u8,
   change: Change,
 ) {
   set_time_limit(120s)
-  var session = howling(Controls { ..at(hook, degrees: F64(degrees)), setup, muted, gain })
+  var session = howling(Controls { ..at(hook, degrees: degrees), setup, muted, gain })
   if change is :tape(goal) { session.travel(goal) }
   session.play_frames(moment)
   before = session.steady_edge()

@@ -7,6 +7,7 @@ import ./guitar_string { keeps_the_rules }
 import ./overtone { Pressure, Rate }
 import ./pitch { StringIndex, string_count }
 import ./reading { Reading }
+import ./seams { Seams }
 import ./setup { OvertoneIndex, Setup, overtone_count }
 import ./speakers { Speakers, Volume, ceiling }
 
@@ -21,7 +22,15 @@ pub data Controls {
 }
 
 // Everything that can hold a sound.
-type Circuit { guitar: Guitar, body: Body, amp: Amp, air: Air, speakers: Speakers, setup: Setup }
+type Circuit {
+  guitar: Guitar,
+  body: Body,
+  amp: Amp,
+  air: Air,
+  seams: Seams,
+  speakers: Speakers,
+  setup: Setup,
+}
 
 fn Circuit.new(controls: Controls, rate: Rate) -> Circuit {
   Circuit {
@@ -29,6 +38,7 @@ fn Circuit.new(controls: Controls, rate: Rate) -> Circuit {
     body: Body(rate),
     amp: Amp(controls.gain, rate),
     air: Air(controls.pose, rate),
+    seams: Seams(),
     speakers: Speakers(controls.volume, rate),
     setup: controls.setup,
   }
@@ -51,7 +61,7 @@ fn Circuit.follow(edit self, controls: Controls, rate: Rate) {
   }
 
   for i in 0..string_count { @guitar.set_muted(i, controls.muted[i]) }
-  @amp.set_gain(controls.gain)
+  @amp.set_gain(controls.gain, rate)
   @air.move_guitar(controls.pose)
   @speakers.set_volume(controls.volume)
 }
@@ -83,9 +93,10 @@ fn Circuit.advance(edit self) -> (F32, F32) {
     @guitar.strings[i].is_muted == old @guitar.strings[i].is_muted
   }
 
-  sample = @amp.amplify(@guitar.advance(@body.pass_on(@air.returning())))
+  signal = @guitar.advance(@body.pass_on(@air.returning()))
+  sample = @amp.amplify(signal)
   @air.send(sample)
-  @speakers.play(sample)
+  @speakers.play(sample, mending: @amp.effect_of(@seams.advance(), signal))
 }
 
 // A claim can't call a function that edits, so this is `advance` on a copy.
@@ -174,9 +185,20 @@ pub fn Rig.follow(edit self, controls: Controls, strikes: [Strike]) {
   }
 
   var circuit = @circuit.take() else Circuit(controls, @rate)
+  before = copy circuit.guitar
   circuit.follow(controls, @rate)
-  circuit.guitar.take_strikes(strikes)
+  eased = eased_count(strikes)
+  circuit.guitar.take_strikes(strikes[..eased])
+  circuit.seams.add(before, circuit.guitar, @rate)
+  circuit.guitar.take_strikes(strikes[eased..])
   @circuit = circuit
+}
+
+// How many of these strikes the listener hears fade in. That's up to a tape's palm and the tap that
+// comes with it, and the player's own keep their attack.
+fn eased_count(strikes: [Strike]) -> Int {
+  palm = strikes.find_last_where(strike => strike is :palm) else return 0
+  min(palm + 2, strikes.size)
 }
 
 // Makes a block of sound, in which the left ear's samples alternate with the right's.

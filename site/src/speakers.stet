@@ -68,11 +68,12 @@ pub fn Speakers.new(volume: Volume, rate: Rate) -> Speakers {
 
 pub fn Speakers.set_volume(edit self, volume: Volume) { @goal = loudness(volume) }
 
-// Returns the next sample for the left ear and for the right.
-pub fn Speakers.play(edit self, sample: F64) -> (F32, F32) {
+// Returns the next sample for the left ear and for the right. `mending` is what the amplifier's
+// sample needs, to hide the seams in it.
+pub fn Speakers.play(edit self, sample: F64, mending: F64 = 0.0) -> (F32, F32) {
   claim F64(result.0).abs() <= ceiling and F64(result.1).abs() <= ceiling
 
-  @cone += (sample - @cone) * @cabinet_step
+  @cone += (sample + mending - @cone) * @cabinet_step
   @loudness += (@goal - @loudness) * @fade_step
   (left, right) = @reverberate(@cone)
   (
