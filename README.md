@@ -89,9 +89,13 @@ mute, a pickup, a tuning or a tape changes the strings at once, and the listener
 fade into the new over that same time. That fade is outside the loop, so it feeds nothing back. A
 tape's tap fades in with it, and the player's own taps and plucks keep their attack.
 
+- Proved: neither the amplifier nor the air is given any of that fading sound. It never has more than a
+  twenty-fifth of a second left, which runs down with each sample, and after that the listener's
+  speakers are given the amplifier's sound and nothing else.
 - Only tested: that a change's edge, which is the largest second difference of the samples, is at most
   twice that of the sound before or after it. That's tried with drawn settings and changes, and on the
-  built page. So are the attack, the gain's timing, and the notes and loudness of a few steady howls.
+  built page. Also only tested are that controls which haven't changed start no new fade, the gain's
+  timing, the attack, and the notes and loudness of a few steady howls.
 
 **One press of a button acts once, whatever the other hand is doing, and a scroll presses nothing but
 Silence.** A finger acts as it lifts, if it's still on the button. Silence acts as it's touched.

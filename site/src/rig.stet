@@ -88,6 +88,13 @@ fn Circuit.advance(edit self) -> (F32, F32) {
   claim before Air.send(_, sent) { last Amp.amplify returned sent }
   claim before Speakers.play(_, played) { last Amp.amplify returned played }
   claim Amp.amplify.calls.size == 1 and Air.send.calls.size == 1
+
+  // The listener alone also hears the seams mended, and only until they're gone.
+  claim before Speakers.play(_, _, mending) { mending == 0.0 or not old @seams.end_within(0) }
+  claim every samples: Int {
+    if old @seams.end_within(samples) { @seams.end_within(samples - 1) }
+  }
+
   claim F64(result.0).abs() <= ceiling and F64(result.1).abs() <= ceiling
   claim every i in 0..string_count {
     @guitar.strings[i].is_muted == old @guitar.strings[i].is_muted
@@ -112,6 +119,8 @@ spec fn Circuit.after(self, samples: Int) -> Circuit {
 
 // A rig that's off has no circuit, so nothing is left to ring when it's next switched on.
 pub type Rig { rate: Rate, circuit: Circuit? = none }
+  // However the controls are worked, no old sound has more than a twenty-fifth of a second left.
+  claim if @circuit is some(circuit) { circuit.seams.end_within(@rate / 25) }
 
 pub fn Rig.new(rate: Rate) -> Rig {
   claim not result.is_on()
@@ -217,6 +226,13 @@ pub fn Rig.fill(edit self, edit block: [F32]) {
   // So every string keeps the rules in every sample of the block.
   claim if old @circuit is some(start) {
     every sample in 0..block.size / 2 { start.after(sample + 1).follows_from(start.after(sample)) }
+  }
+
+  // What's left of any old sound gets shorter with each of them.
+  claim if old @circuit is some(start) and @circuit is some(end) {
+    every samples: Int {
+      if start.seams.end_within(samples) { end.seams.end_within(samples - block.size / 2) }
+    }
   }
 
   block.fill(0.0)

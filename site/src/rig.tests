@@ -106,6 +106,22 @@ test "six mutes soon give the amplifier nothing, leave only the hiss, and let th
   expect peak(regrown) > howling and strongest_hertz(regrown) == 440
 }
 
+test "the old sound is gone within a tenth of a second, though the controls are sent over and over" {
+  changed = each(
+    Controls { ..at(0.8), muted: [false, false, false, true, false, false] },
+    Controls { ..at(0.8), setup: Setup { pickup: :bridge } },
+  )
+  var rig = tapped(at(0.8)), is_gone = List<Bool>()
+  _ = play(edit rig, 1s)
+  for _ in 0..8 {
+    rig.follow(changed, [])
+    _ = play(edit rig, 12ms)
+    is_gone.push(rig.circuit?.seams == Seams())
+  }
+
+  expect is_gone == [false, false, false, true, true, true, true, true]
+}
+
 test "a silence just after a mute and a turn of the gain leaves nothing of either under way" {
   changed = Controls { ..at(0.8), gain: 11.0, muted: [false, false, false, true, false, false] }
   var rig = tapped(at(0.8)), fresh = tapped(changed)
