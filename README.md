@@ -84,21 +84,21 @@ starts afresh.
   tap, and that an interruption does as Silence does. That test suspends the sound in Chromium, and
   no real phone has been tried.
 
-**Working a control doesn't click.** The gain takes a twenty-fifth of a second to reach a new value. A
-mute, a pickup, a tuning or a tape changes the strings at once, and the listener hears the old sound
-fade into the new over that same time. That fade is outside the loop, so it feeds nothing back. A
-tape's tap fades in with it, and the player's own taps and plucks keep their attack.
+**Working a control doesn't click.** The gain takes a twenty-fifth of a second to reach a new value.
+A mute, a pickup, a tuning or a tape changes the strings at once, and the listener hears the old
+sound fade into the new over that same time. That fade is outside the loop, so it feeds nothing
+back. A tape's tap fades in with it, and the player's own taps and plucks keep their attack.
 
-- Proved: neither the amplifier nor the air is given any of that fading sound. It never has more than a
-  twenty-fifth of a second left, which runs down with each sample, and after that the listener's
-  speakers are given the amplifier's sound and nothing else.
-- Only tested: that a change's edge, which is the largest second difference of the samples, is at most
-  twice that of the sound before or after it. That's tried with drawn settings and changes, and on the
-  built page. Also only tested are that controls which haven't changed start no new fade, the gain's
-  timing, the attack, and the notes and loudness of a few steady howls.
+- Proved: neither the amplifier nor the air is given any of that fading sound. It never has more
+  than a twenty-fifth of a second left, which runs down with each sample, and after that the
+  listener's speakers are given the amplifier's sound and nothing else.
+- Only tested: that a change's edge, which is the largest second difference of the samples, is at
+  most twice that of the sound before or after it. That's tried with drawn settings and changes, and
+  on the built page. Also only tested are that controls which haven't changed start no new fade, the
+  gain's timing, the attack, and the notes and loudness of a few steady howls.
 
-**One press of a button acts once, whatever the other hand is doing, and a scroll presses nothing but
-Silence.** A finger acts as it lifts, if it's still on the button. Silence acts as it's touched.
+**One press of a button acts once, whatever the other hand is doing, and a scroll presses nothing
+but Silence.** A finger acts as it lifts, if it's still on the button. Silence acts as it's touched.
 
 - Only tested, with touch emulated in Chromium: that a finger does what a click does on each button,
   that the guitar stays held meanwhile, and that a finger presses nothing if it slides off, scrolls,
@@ -137,8 +137,8 @@ plays the rig at random to look for one. The proofs about the page's own tasks r
 experimental model of a page.
 
 A page test's clock doesn't drive the audio thread. So most of them run the rig without sound, and
-those in player.tests send orders to an audible rig that never moves on. The scripts in test/
-measure what the built page really plays. Nobody has yet judged it by ear.
+those in player.tests and fingers.tests send orders to an audible rig that never moves on. The
+scripts in test/ measure what the built page really plays. Nobody has yet judged it by ear.
 
 ## The code
 

@@ -5,5 +5,7 @@ limits site
   may connect to self
   // Nothing reaches the loudspeakers but through the fader.
   only site/src/output may use Media
+  // Clicking a button from code counts as navigation, since an element might be a link.
+  only site/src/fingers may use Navigation
 
 ui site/

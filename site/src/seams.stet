@@ -31,7 +31,9 @@ pub fn Seams.add(edit self, before: Guitar, after: Guitar, rate: Rate) {
 // Moves on by one sample, and returns what the pickup's signal would need to have no seams.
 pub fn Seams.advance(edit self) -> F64 {
   claim if old @end_within(0) { result == 0.0 }
-  claim every samples: Int { if old @end_within(samples) { @end_within(samples - 1) } }
+  claim every samples: Int {
+    if old @end_within(samples) { @end_within(samples - 1) }
+  }
 
   var missing = 0.0
   for edit seam in @seams {
