@@ -12,6 +12,12 @@ Press **Switch on**, and a fan sways the guitar from one howl to the next.
 - **The tape on the floor** marks where a note should howl. Click a piece to go there and hold it.
 - **The strings** below show their shapes, and light up while they're feeding themselves. Each can
   be muted or plucked. There are four tunings and three pickups.
+- **The neck** has a column for each string and one for the capo. Press a fret to hold it, and the
+  string slides there. It sounds at the higher of its own fret and the capo's, so a fret behind the
+  capo waits until the capo leaves. **Open strings** lifts the six frets, and leaves the capo.
+- **The bar** bends all six strings, from 12 semitones down to 2 up. Drag it, or hold Z for down and
+  X for up. It springs back when it's let go, and it's dead while the sound is off. The tape is for
+  the bar at rest.
 - **Both hands play** on a touch screen, so one can steer the guitar while the other damps it.
 - **Silence**, or Escape, stops everything. So does hiding the tab, or an interruption of the sound
   such as a phone call. The other keys are on the page.
@@ -96,6 +102,15 @@ back. A tape's tap fades in with it, and the player's own taps and plucks keep t
   most twice that of the sound before or after it. That's tried with drawn settings and changes, and
   on the built page. Also only tested are that controls which haven't changed start no new fade, the
   gain's timing, the attack, and the notes and loudness of a few steady howls.
+
+**Frets, the capo and the bar change only pitch.** They give no overtone any energy, and a muted
+string stays still. A fretted string behaves as an open one tuned to that note would.
+
+**With the bar at rest, each string is exactly at its tuning plus its fret or capo,** whatever came
+before. Frets and the capo stay through a mute, a change of tuning and Silence.
+
+**The bar is sprung.** A cancelled touch, the window losing focus and Silence all let go of it, and
+it must then be taken afresh. The keys move it 12 semitones a second, unless a pointer holds it.
 
 **One press of a button acts once, whatever the other hand is doing, and a scroll presses nothing
 but Silence.** A finger acts as it lifts, if it's still on the button. Silence acts as it's touched.
