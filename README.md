@@ -38,7 +38,8 @@ https or localhost, and without it the page says so and shows the strings anyway
 - The keys and the slider keep the guitar on the rail, from 0.5 m to 1.9 m. Only a pointer can hold it
   beyond, from 0.25 m to 2.25 m.
 - The tape is a forecast, and may now and then be wrong with the gain near 10 or above. In a trial of
-  1,059 marks at random settings, 3 settled on another note.
+  1,059 marks at random settings, 3 settled on another note. So may a near tie under a high capo, as
+  1 did of 868 trips between marks with the capo at each fret.
 - A finger can slide along a button and still press it. So a page that's zoomed in can't be panned
   sideways by one finger from a button, other than a tape.
 

@@ -23,6 +23,10 @@ pub const string_count = 6
 // The thinnest string comes first, as guitarists count them.
 pub type StringIndex = Int where 0 <= it < string_count
 
+// Counted from the nut, which is 0.
+pub const last_fret = 12
+pub type Fret = Int where 0 <= it <= last_fret
+
 pub table Tuning | label: Str | notes: [Int; 6] {
   standard       | "Standard" | [64, 59, 55, 50, 45, 40]
   open_g         | "Open G"   | [62, 59, 55, 50, 43, 38]

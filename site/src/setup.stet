@@ -1,7 +1,7 @@
 // How the guitar is set up, and what that makes of each overtone.
 import math { pi }
 import ./overtone { Voice }
-import ./pitch { Note, StringIndex, Tuning }
+import ./pitch { Fret, Note, StringIndex, Tuning }
 
 pub const overtone_count = 8
 
@@ -15,7 +15,19 @@ pub table Pickup | label: Str | place: F64 {
   bridge         | "Bridge"   | 0.075
 }
 
-pub data Setup { tuning: Tuning = :standard, pickup: Pickup = :middle }
+// A string at fret 0 is open, and a capo there is off.
+pub data Setup {
+  tuning: Tuning = :standard,
+  pickup: Pickup = :middle,
+  frets: [Fret; 6] = [0; 6],
+  capo: Fret = 0,
+}
+
+pub fn Setup.sounding_fret(self, string: StringIndex) -> Fret { max(@frets[string], @capo) }
+
+pub fn Setup.string_note(self, string: StringIndex) -> Note {
+  Note { number: @tuning.open_note(string).number + @sounding_fret(string) }
+}
 
 // A steel string is stiff, which makes its overtones a little sharp. That's why two strings that
 // share a note beat against each other.
@@ -23,7 +35,7 @@ const stiffness = 0.0001
 
 pub fn Setup.hertz(self, string: StringIndex, overtone: OvertoneIndex) -> F64 {
   lobes = F64(overtone + 1)
-  @tuning.open_note(string).hertz() * lobes * (1.0 + stiffness * (lobes * lobes - 1.0)).sqrt()
+  @string_note(string).hertz() * lobes * (1.0 + stiffness * (lobes * lobes - 1.0)).sqrt()
 }
 
 pub fn Setup.note(self, string: StringIndex, overtone: OvertoneIndex) -> Note {

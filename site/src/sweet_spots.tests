@@ -46,3 +46,24 @@ test "nothing is marked where nothing can howl" {
   expect sweet_spots(Setup {}, none_muted, 1.0, 0.0) == []
   expect sweet_spots(Setup {}, none_muted, 11.0, 90.0) == []
 }
+
+test "every mark is right with a chord held, or a capo on" {
+  set_time_limit(120s)
+  setup = each(
+    Setup { frets: [0, 1, 0, 2, 3, 0] },
+    Setup { frets: [1, 1, 2, 3, 3, 1] },
+    Setup { capo: 3 },
+    Setup { tuning: :dadgad, frets: [9, 0, 0, 0, 0, 0], capo: 7 },
+  )
+  expect wrong_marks(Controls { ..at(1.0), setup }) == []
+}
+
+// At 1.52 m, E5 and A5 grow at nearly the same rate, and either can hold the other off. This walk
+// gets there so abruptly that A5 wins, and a tap from rest gives E5.
+test "with the capo at 12, every mark is right but for one near tie" {
+  set_time_limit(120s)
+  setup = Setup { capo: 12 }
+  expect wrong_marks(Controls { ..at(1.0), setup }) == ["A5 for E5 at 1.52"]
+  var rig = tapped(Controls { ..at(1.52), setup })
+  expect howl_after(edit rig, 4s) == "E5"
+}
