@@ -3,7 +3,7 @@ import ./air { Pose }
 import ./amp { Gain }
 import ./guitar { Strike }
 import ./hanging { Degrees, Hanging, Hook }
-import ./pitch { StringIndex, Tuning }
+import ./pitch { Bend, Fret, StringIndex, Tuning }
 import ./playing { at, peak }
 import ./rig { Controls, Rig }
 import ./setup { Pickup, Setup }
@@ -63,6 +63,9 @@ type Change =
   | volume(Volume)
   | place(Hook, Degrees)
   | tape(Hook)
+  | fret(StringIndex, Fret)
+  | capo(Fret)
+  | bend(Bend)
 
 // Sets the controls, and returns the strikes to send with them.
 fn Session.work(edit self, change: Change) -> List<Strike> {
@@ -75,6 +78,9 @@ fn Session.work(edit self, change: Change) -> List<Strike> {
     :volume(volume) => @controls.volume = volume
     :place(distance, degrees) => @controls.pose = Pose { distance, degrees }
     :tape(_) => return [:palm, :tap]
+    :fret(string, fret) => @controls.setup.frets[string] = fret
+    :capo(fret) => @controls.setup.capo = fret
+    :bend(bend) => @controls.bend = bend
   }
 
   []
@@ -123,6 +129,26 @@ test "no control clicks in the A4 howl, wherever in its cycle it's worked" {
   }
 }
 
+test "no fret, capo or bend clicks in a howl, wherever in its cycle it's worked" {
+  set_time_limit(120s)
+  top_string = Controls { ..at(0.8), muted: [false, true, true, true, true, true] }
+  (controls, change) = each(
+    (Controls { ..top_string, setup: Setup { frets: [5, 0, 0, 0, 0, 0] } }, Change.fret(0, 4)),
+    (at(0.8), Change.bend(-1.0)),
+    (at(0.8), Change.bend(-12.0)),
+    (Controls { ..at(0.8), bend: -12.0 }, Change.bend(0.0)),
+    (at(0.8), Change.fret(3, 12)),
+    (at(0.8), Change.capo(12)),
+  )
+  steady = howling(controls)
+  expect steady.howl() != "nothing"
+  for frames in 0..109 by 37 {
+    var session = copy steady
+    session.play_frames(frames)
+    expect session.sharpness_of(change) <= 1.4
+  }
+}
+
 // A change may wake other notes that come and go, so here it's compared with the sound just before
 // it and just after it.
 test "no control clicks, whatever is sounding" (
@@ -131,11 +157,12 @@ test "no control clicks, whatever is sounding" (
   hook: Hook,
   degrees: Degrees,
   gain: Gain,
+  bend: Bend,
   moment: u8,
   change: Change,
 ) {
   set_time_limit(120s)
-  var session = howling(Controls { ..at(hook, degrees: degrees), setup, muted, gain })
+  var session = howling(Controls { ..at(hook, degrees: degrees), setup, muted, gain, bend })
   if change is :tape(goal) { session.travel(goal) }
   session.play_frames(moment)
   before = session.steady_edge()
@@ -168,6 +195,8 @@ test "changes that come on each other's heels don't click" {
     List.filled(7, Change.mute(3)),
     List.filled_by(9, i => Change.pickup(Pickup.all[i % 3])),
     List.filled_by(9, i => Change.gain(F64(i % 2) * 7.0)),
+    List.filled_by(9, i => Change.bend(if i % 2 == 0 { -12.0 } else { 2.0 })),
+    [Change.bend(-3.0), :mute(3), :fret(4, 2), :tuning(:dadgad), :capo(1), :pickup(:neck)],
     [Change.tuning(:open_g), :mute(3), :tape(0.8), :pickup(:bridge), :gain(5.0), :mute_all],
   )
   var session = howling(at(0.8))

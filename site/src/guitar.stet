@@ -1,8 +1,8 @@
 // Six strings on one body. They all hear the same sound, and share one pickup.
 import ./guitar_string { GuitarString, keeps_the_rules }
 import ./overtone { Pressure, Rate }
-import ./pitch { StringIndex, string_count }
-import ./setup { Setup }
+import ./pitch { Pitch, StringIndex, string_count }
+import ./setup { Pickup, Setup }
 
 // A tap is a knock on the body, which every string feels. A palm stops them all for an instant.
 pub type Strike = tap | palm | pluck(StringIndex)
@@ -27,7 +27,7 @@ pub type Guitar { pub readonly strings: List<GuitarString> }
 pub fn Guitar.new(setup: Setup, rate: Rate) -> Guitar {
   claim every string in result.strings { string.is_still() and not string.is_muted }
 
-  Guitar { strings: List.filled_by(string_count, i => GuitarString(i, setup, rate)) }
+  Guitar { strings: List.filled_by(string_count, i => GuitarString(setup.pitch(i), setup.pickup, rate)) }
 }
 
 // Moves on by one sample, and returns what the pickup sends to the amplifier.
@@ -96,8 +96,10 @@ pub spec fn Guitar.shows_only(self, strikes: [Strike], before: Guitar) -> Bool {
   }
 }
 
-pub fn Guitar.retune(edit self, setup: Setup, rate: Rate) {
+pub fn Guitar.retune(edit self, pitches: [Pitch], pickup: Pickup, rate: Rate) {
+  require pitches.size == string_count
+
   claim every i in 0..string_count { @strings[i].is_no_louder_than(old @strings[i]) }
 
-  for i, edit string in @strings { string.retune(i, setup, rate) }
+  for i, edit string in @strings { string.retune(pitches[i], pickup, rate) }
 }

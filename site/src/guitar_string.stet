@@ -1,10 +1,11 @@
 // One string, and the rule that a muted one feeds nothing back.
 import ./overtone { Overtone, Pressure, Rate, grows_by_the_rule }
-import ./pitch { StringIndex }
-import ./setup { Setup, overtone_count }
+import ./pitch { Pitch }
+import ./setup { Pickup, overtone_count, voice_of }
 
 pub type GuitarString {
   pub readonly overtones: List<Overtone>,
+  pub readonly pitch: Pitch,
   pub readonly is_muted: Bool = false,
 }
   claim @overtones.size == overtone_count
@@ -12,11 +13,12 @@ pub type GuitarString {
     every overtone in @overtones { overtone.is_still() }
   }
 
-pub fn GuitarString.new(string: StringIndex, setup: Setup, rate: Rate) -> GuitarString {
+pub fn GuitarString.new(pitch: Pitch, pickup: Pickup, rate: Rate) -> GuitarString {
   claim result.is_still() and not result.is_muted
 
   GuitarString {
-    overtones: List.filled_by(overtone_count, i => Overtone(setup.voice(string, i), rate)),
+    overtones: List.filled_by(overtone_count, i => Overtone(voice_of(pitch, i, pickup), rate)),
+    pitch,
   }
 }
 
@@ -26,7 +28,7 @@ pub spec fn keeps_the_rules(
   after: GuitarString,
   returning: Pressure,
 ) -> Bool {
-  if before.is_muted { return identical(after, before) }
+  if before.is_muted { return after.is_muted and after.is_still() }
   not after.is_muted and every i in 0..overtone_count {
     grows_by_the_rule(before.overtones[i], after.overtones[i], returning)
       and if returning == 0.0 { after.overtones[i].energy() <= before.overtones[i].energy() }
@@ -49,6 +51,7 @@ pub spec fn GuitarString.signal(self) -> F64 {
 // Moves on by one sample, and returns what the string gives the pickup.
 pub fn GuitarString.advance(edit self, returning: Pressure) -> F64 {
   claim keeps_the_rules(old self, self, returning)
+  claim if old @is_muted { identical(self, old self) }
   claim identical(result, @signal()) and if @is_muted { result == 0.0 }
 
   if @is_muted { return 0.0 }
@@ -85,8 +88,9 @@ pub fn GuitarString.strike(edit self, strength: F64) {
   for i, edit overtone in @overtones { overtone.displace(strength / F64(i + 1)) }
 }
 
-pub fn GuitarString.retune(edit self, string: StringIndex, setup: Setup, rate: Rate) {
+pub fn GuitarString.retune(edit self, pitch: Pitch, pickup: Pickup, rate: Rate) {
   claim @is_muted == old @is_muted and @is_no_louder_than(old self)
 
-  for i, edit overtone in @overtones { overtone.retune(setup.voice(string, i), rate) }
+  @pitch = pitch
+  for i, edit overtone in @overtones { overtone.retune(voice_of(pitch, i, pickup), rate) }
 }

@@ -9,7 +9,10 @@ pub fn Note.nearest(hertz: F64) -> Note {
   Note { number: (69.0 + 12.0 * (hertz / 440.0).log2()).round().to_int_clamped(0, 127) }
 }
 
-pub fn Note.hertz(self) -> F64 { 440.0 * (F64(@number - 69) / 12.0).exp2() }
+// This is counted as a note's number is, but may fall between two notes.
+pub type Pitch = F64
+
+pub fn hertz_of(pitch: Pitch) -> F64 { 440.0 * ((pitch - 69.0) / 12.0).exp2() }
 
 pub fn Note.name(self) -> Text {
   "{note_names[@number.floor_mod(12)]}{@number.floor_div(12) - 1}"
@@ -26,6 +29,11 @@ pub type StringIndex = Int where 0 <= it < string_count
 // Counted from the nut, which is 0.
 pub const last_fret = 12
 pub type Fret = Int where 0 <= it <= last_fret
+
+// The semitones by which the bar raises every string.
+pub const lowest_bend = -12.0
+pub const highest_bend = 2.0
+pub type Bend = F64 where lowest_bend <= it <= highest_bend
 
 pub table Tuning | label: Str | notes: [Int; 6] {
   standard       | "Standard" | [64, 59, 55, 50, 45, 40]

@@ -13,5 +13,5 @@ test "a pitch is named for the nearest note" {
   expect Note.nearest(440.0).name() == "A4"
   expect Note.nearest(255.0).name() == "C4"
   expect Note.nearest(734.0).name() == "F♯5"
-  expect Tuning.standard.open_note(5).hertz().is_near(82.41, 0.01)
+  expect hertz_of(F64(Tuning.standard.open_note(5).number)).is_near(82.41, 0.01)
 }

@@ -1,8 +1,8 @@
 // What the strings are doing, in the terms that the page shows.
 import ./guitar { Guitar }
 import ./overtone { Overtone, joint_payback }
-import ./pitch { Note, StringIndex, string_count }
-import ./setup { OvertoneIndex, Setup, overtone_count }
+import ./pitch { Bend, Note, Pitch, StringIndex, string_count }
+import ./setup { OvertoneIndex, Setup, overtone_count, overtone_hertz }
 
 // These are in order of interest, and a string is described by its most interesting overtone.
 pub table Activity | label: Str {
@@ -55,7 +55,8 @@ fn activity_of(
 }
 
 // Strings that share a note feed each other, so one can be paid in full by another that's dying
-// away. Only their joint accounts show whether the note will last.
+// away. Only their joint accounts show whether the note will last. The bar keeps them together,
+// even where it bends them to either side of a name, so this goes by their notes with it at rest.
 fn payback_of_note(guitar: Guitar, setup: Setup, note: Note) -> F64 {
   var in_unison = List<Overtone>()
   for i in 0..string_count {
@@ -109,9 +110,12 @@ pub fn Reading.of(guitar: Guitar, setup: Setup) -> Reading {
   claim result.is_true_to(guitar, setup)
 
   loudest = loudest_level(guitar)
-  Reading.build(setup, (i, k) => {
-    (guitar.strings[i].overtones[k].level(), activity_of(guitar, setup, i, k, loudest))
-  })
+  Reading.build(
+    i => guitar.strings[i].pitch,
+    (i, k) => {
+      (guitar.strings[i].overtones[k].level(), activity_of(guitar, setup, i, k, loudest))
+    },
+  )
 }
 
 fn loudest_level(guitar: Guitar) -> F64 {
@@ -128,15 +132,18 @@ fn loudest_level(guitar: Guitar) -> F64 {
 }
 
 // The strings as they are while the amplifier is off.
-pub fn Reading.at_rest(setup: Setup, muted: [Bool; 6]) -> Reading {
+pub fn Reading.at_rest(setup: Setup, muted: [Bool; 6], bend: Bend = 0.0) -> Reading {
   claim result.shows_mutes(muted) and result.is_at_rest()
 
-  Reading.build(setup, (i, _) => (0.0, if muted[i] { :muted } else { :still }))
+  Reading.build(
+    i => setup.pitch(i, bend: bend),
+    (i, _) => (0.0, if muted[i] { :muted } else { :still }),
+  )
 }
 
 // What the page shows. The rig's last word may be from before a string was muted, so the mutes that
 // the player has chosen overrule it.
-pub fn Reading.shown(heard: Reading?, setup: Setup, muted: [Bool; 6]) -> Reading {
+pub fn Reading.shown(heard: Reading?, setup: Setup, muted: [Bool; 6], bend: Bend = 0.0) -> Reading {
   claim every i in 0..string_count {
     if muted[i] { result.strings[i].shows_mute(true) }
   }
@@ -152,7 +159,7 @@ pub fn Reading.shown(heard: Reading?, setup: Setup, muted: [Bool; 6]) -> Reading
     if muted[i] { result.strings[i].lead().activity == :muted }
   }
 
-  at_rest = Reading.at_rest(setup, muted)
+  at_rest = Reading.at_rest(setup, muted, bend: bend)
   reading = heard else return at_rest
   Reading {
     strings: List.filled_by(string_count, i => if muted[i] {
@@ -163,12 +170,13 @@ pub fn Reading.shown(heard: Reading?, setup: Setup, muted: [Bool; 6]) -> Reading
   }
 }
 
-fn Reading.build(setup: Setup, measure: fn(Int, Int) -> (F64, Activity)) -> Reading {
+fn Reading.build(pitch_of: fn(Int) -> Pitch, measure: fn(Int, Int) -> (F64, Activity)) -> Reading {
   Reading {
     strings: List.filled_by(string_count, i => StringReading {
       overtones: List.filled_by(overtone_count, k => {
         (level, activity) = measure(i, k)
-        OvertoneReading { note: setup.note(i, k), hertz: setup.hertz(i, k), level, activity }
+        hertz = overtone_hertz(pitch_of(i), k)
+        OvertoneReading { note: Note.nearest(hertz), hertz, level, activity }
       }),
     }),
   }

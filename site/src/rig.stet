@@ -5,10 +5,11 @@ import ./body { Body }
 import ./guitar { Guitar, Strike }
 import ./guitar_string { keeps_the_rules }
 import ./overtone { Pressure, Rate }
-import ./pitch { StringIndex, string_count }
+import ./pitch { Bend, StringIndex, string_count }
 import ./reading { Reading }
 import ./seams { Seams }
 import ./setup { OvertoneIndex, Setup, overtone_count }
+import ./slides { Slides }
 import ./speakers { Speakers, Volume, ceiling }
 
 // All that the player decides.
@@ -18,6 +19,7 @@ pub data Controls {
   gain: Gain = 7.0,
   volume: Volume = 50,
   setup: Setup = Setup {},
+  bend: Bend = 0.0,
   muted: [Bool; 6] = [false; 6],
 }
 
@@ -30,6 +32,8 @@ type Circuit {
   seams: Seams,
   speakers: Speakers,
   setup: Setup,
+  slides: Slides,
+  rate: Rate,
 }
 
 fn Circuit.new(controls: Controls, rate: Rate) -> Circuit {
@@ -41,29 +45,34 @@ fn Circuit.new(controls: Controls, rate: Rate) -> Circuit {
     seams: Seams(),
     speakers: Speakers(controls.volume, rate),
     setup: controls.setup,
+    slides: Slides(controls.setup),
+    rate,
   }
 }
 
-fn Circuit.follow(edit self, controls: Controls, rate: Rate) {
+fn Circuit.follow(edit self, controls: Controls) {
   claim every i in 0..string_count { @guitar.strings[i].is_muted == controls.muted[i] }
 
   // Moving a control never makes an overtone louder by itself.
   claim every i in 0..string_count { @guitar.strings[i].is_no_louder_than(old @guitar.strings[i]) }
-  claim if controls.setup == old @setup {
+  claim if controls.setup.only_slides_from(old @setup) {
     every i in 0..string_count {
       controls.muted[i] or identical(@guitar.strings[i].overtones, old @guitar.strings[i].overtones)
     }
   }
 
-  if controls.setup != @setup {
-    @setup = controls.setup
-    @guitar.retune(controls.setup, rate)
-  }
-
+  is_a_jump = not controls.setup.only_slides_from(@setup)
+  @setup = controls.setup
+  if is_a_jump { @retune() }
+  @slides.aim(controls.setup, controls.bend, @rate)
   for i in 0..string_count { @guitar.set_muted(i, controls.muted[i]) }
-  @amp.set_gain(controls.gain, rate)
+  @amp.set_gain(controls.gain, @rate)
   @air.move_guitar(controls.pose)
   @speakers.set_volume(controls.volume)
+}
+
+fn Circuit.retune(edit self) {
+  @guitar.retune(@slides.pitches(@setup.tuning), @setup.pickup, @rate)
 }
 
 // What shakes the strings in the next sample: the sound in the air, as the body passes it on.
@@ -101,6 +110,7 @@ fn Circuit.advance(edit self) -> (F32, F32) {
   }
 
   signal = @guitar.advance(@body.pass_on(@air.returning()))
+  if @slides.advance() { @retune() }
   sample = @amp.amplify(signal)
   @air.send(sample)
   @speakers.play(sample, mending: @amp.effect_of(@seams.advance(), signal))
@@ -180,7 +190,7 @@ pub fn Rig.follow(edit self, controls: Controls, strikes: [Strike]) {
   // others are muted or let go.
   claim if old @circuit is some(before)
       and @circuit is some(after)
-      and controls.setup == before.setup {
+      and controls.setup.only_slides_from(before.setup) {
     every i in 0..string_count {
       controls.muted[i]
         or strikes.any(strike => strike.touches(i))
@@ -195,7 +205,7 @@ pub fn Rig.follow(edit self, controls: Controls, strikes: [Strike]) {
 
   var circuit = @circuit.take() else Circuit(controls, @rate)
   before = copy circuit.guitar
-  circuit.follow(controls, @rate)
+  circuit.follow(controls)
   eased = eased_count(strikes)
   circuit.guitar.take_strikes(strikes[..eased])
   circuit.seams.add(before, circuit.guitar, @rate)

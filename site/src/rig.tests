@@ -150,6 +150,7 @@ type Move =
   | place(Distance, degrees: i16)
   | turn_up(Gain, Volume)
   | set_up(Setup)
+  | bend(Bend)
   | mute(StringIndex)
   | strike(Strike)
   | flip_switch
@@ -167,6 +168,7 @@ test "no playing makes it panic, and plucking a muted string changes no sample" 
       :place(distance, degrees) => controls.pose = Pose { distance, degrees: F64(degrees) }
       :turn_up(gain, volume) => controls = Controls { ..controls, gain, volume }
       :set_up(setup) => controls.setup = setup
+      :bend(bend) => controls.bend = bend
       :mute(string) => controls.muted[string] = not controls.muted[string]
       :strike(strike) => strikes.push(strike)
       :flip_switch => controls.is_on = not controls.is_on

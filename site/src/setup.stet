@@ -1,7 +1,7 @@
 // How the guitar is set up, and what that makes of each overtone.
 import math { pi }
 import ./overtone { Voice }
-import ./pitch { Fret, Note, StringIndex, Tuning }
+import ./pitch { Bend, Fret, Note, Pitch, StringIndex, Tuning, hertz_of }
 
 pub const overtone_count = 8
 
@@ -25,32 +25,38 @@ pub data Setup {
 
 pub fn Setup.sounding_fret(self, string: StringIndex) -> Fret { max(@frets[string], @capo) }
 
-pub fn Setup.string_note(self, string: StringIndex) -> Note {
-  Note { number: @tuning.open_note(string).number + @sounding_fret(string) }
+pub fn Setup.pitch(self, string: StringIndex, bend: Bend = 0.0) -> Pitch {
+  F64(@tuning.open_note(string).number) + F64(@sounding_fret(string)) + bend
+}
+
+// Frets and the capo slide to their pitch. A tuning or a pickup changes the strings at once.
+pub fn Setup.only_slides_from(self, before: Setup) -> Bool {
+  @tuning == before.tuning and @pickup == before.pickup
 }
 
 // A steel string is stiff, which makes its overtones a little sharp. That's why two strings that
 // share a note beat against each other.
 const stiffness = 0.0001
 
-pub fn Setup.hertz(self, string: StringIndex, overtone: OvertoneIndex) -> F64 {
+pub fn overtone_hertz(pitch: Pitch, overtone: OvertoneIndex) -> F64 {
   lobes = F64(overtone + 1)
-  @string_note(string).hertz() * lobes * (1.0 + stiffness * (lobes * lobes - 1.0)).sqrt()
+  hertz_of(pitch) * lobes * (1.0 + stiffness * (lobes * lobes - 1.0)).sqrt()
 }
 
-pub fn Setup.note(self, string: StringIndex, overtone: OvertoneIndex) -> Note {
-  Note.nearest(@hertz(string, overtone))
+pub fn Setup.note(self, string: StringIndex, overtone: OvertoneIndex, bend: Bend = 0.0) -> Note {
+  Note.nearest(overtone_hertz(@pitch(string, bend: bend), overtone))
 }
 
-pub fn Setup.voice(self, string: StringIndex, overtone: OvertoneIndex) -> Voice {
-  hertz = @hertz(string, overtone)
+// This goes by the string's pitch alone, whichever of the tuning, a fret or the bar put it there.
+pub fn voice_of(pitch: Pitch, overtone: OvertoneIndex, pickup: Pickup) -> Voice {
+  hertz = overtone_hertz(pitch, overtone)
   lobes = F64(overtone + 1)
   damping = 1.6 + 0.009 * hertz
   Voice {
     hertz,
     damping,
     sensitivity: 9.5 * damping * body_response(hertz),
-    pickup: (pi * lobes * @pickup.place).sin() / lobes.pow(0.3),
+    pickup: (pi * lobes * pickup.place).sin() / lobes.pow(0.3),
   }
 }
 

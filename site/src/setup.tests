@@ -2,9 +2,7 @@ import ./playing { at, play, tapped }
 import ./rig { Controls }
 import ./sweet_spots { sweet_spots }
 
-fn spelled(setup: Setup) -> Text {
-  List.filled_by(6, i => setup.string_note(i).name()).join(" ")
-}
+fn spelled(setup: Setup) -> Text { List.filled_by(6, i => setup.note(i, 0).name()).join(" ") }
 
 test "a string sounds at the higher of its fret and the capo's, above its tuning" {
   frets: [Fret; 6] = [5, 1, 0, 0, 0, 0]

@@ -6,7 +6,7 @@ import ./amp { Gain, amplification }
 import ./hanging { Hook, rail_end, rail_start }
 import ./overtone { Voice }
 import ./pitch { Note, string_count }
-import ./setup { Setup, overtone_count }
+import ./setup { Setup, overtone_count, voice_of }
 
 pub data SweetSpot { note: Note, hook: Hook }
 
@@ -48,7 +48,9 @@ fn candidates(setup: Setup, muted: [Bool; 6], gain: Gain) -> List<Candidate> {
   var voices = List<Voice>()
   for string in 0..string_count {
     if muted[string] { continue }
-    for overtone in 0..overtone_count { voices.push(setup.voice(string, overtone)) }
+    for overtone in 0..overtone_count {
+      voices.push(voice_of(setup.pitch(string), overtone, setup.pickup))
+    }
   }
 
   voices.map(voice => Candidate {
