@@ -63,16 +63,36 @@ summary { touch-action: pan-y pinch-zoom; }
   &:hover { background: #cc3224; }
 }
 
-.studio {
+.studio,
+.instrument,
+.controls {
   display: grid;
   grid-template-columns: minmax(0, 1fr);
+  align-items: start;
   gap: 0.75rem;
 }
 
-@media (width >= 66rem) {
+@media (width >= 64rem) {
+  .studio { grid-template-columns: minmax(0, 1fr) auto; }
+  .controls { grid-template-columns: 18rem; }
+
   /* The picture's height follows its width, so this keeps the strings on the screen below it. */
-  main { max-width: clamp(66rem, (100dvh - 21rem) * 2.04 + 21.5rem, 110rem); }
-  .studio { grid-template: auto 1fr / minmax(0, 1fr) 18.75rem; }
-  .panel { grid-area: 1 / 2 / span 2; }
-  .board { align-self: start; }
+  main {
+    --picture-width: clamp(42.5rem, (100dvh - var(--other-heights)) * 2.04, 88rem);
+    --other-heights: 24rem;
+    max-width: calc(var(--picture-width) + 20.75rem);
+  }
+
+  main:has(> .alert) { --other-heights: 27.5rem; }
 }
+
+@media (width >= 79rem) {
+  main { max-width: calc(var(--picture-width) + 35.5rem); }
+
+  .controls {
+    --fret-length: 2.6rem;
+    grid-template-columns: 14rem 18rem;
+  }
+}
+
+main > .alert { margin: 0; }

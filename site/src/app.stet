@@ -3,6 +3,7 @@ import icons { Icon }
 import ./board { Board }
 import ./fingers
 import ./keys
+import ./neck { Neck }
 import ./overtone { Overtone }
 import ./panel { Panel }
 import ./player { Audio, BrowserAudio }
@@ -49,9 +50,14 @@ view Page() {
       </p>
     }
     <div class="studio">
-      <Stage/>
-      <Board/>
-      <Panel/>
+      <div class="instrument">
+        <Stage/>
+        <Board/>
+      </div>
+      <div class="controls">
+        <Neck/>
+        <Panel/>
+      </div>
     </div>
   </main>
 }

@@ -1,5 +1,5 @@
 .board {
-  --columns: 4.4rem minmax(0, 1fr) 18.5rem 8.6rem;
+  --columns: 4.4rem minmax(0, 1fr) clamp(15rem, 35%, 18.5rem) 7.6rem;
   padding: 0.5rem 0.75rem;
   border: 1px solid var(--rule);
   border-radius: 0.75rem;

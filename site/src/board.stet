@@ -30,7 +30,7 @@ view StringRow(index: StringIndex, string: StringReading) {
       on.click={session.toggle_mute(index)}
     >
       <Icon name={if @is_muted { icons.volume_x } else { icons.volume_2 }}/>
-      {session.setup.note(index, 0).name()}
+      {session.string_notes[index].name()}
     </button>
     <button
       class="plain wire"

@@ -71,5 +71,5 @@ fn touch_event(handle: EventHandle) -> TouchEvent {
 
 fn button_under(finger: Touch) -> HTMLElement? {
   element = try document.element_from_point(finger.client_x, finger.client_y)
-  (try element.closest("button, summary")).as<HTMLElement>()
+  (try element.closest("button, summary, input[type=radio]")).as<HTMLElement>()
 }

@@ -1,5 +1,5 @@
 import test_tabs { BrowserTab, css, open_tab, wait }
-import ./visiting { levels, one_tap, playing_aloud }
+import ./visiting { levels, one_tap, playing_aloud, string_notes }
 
 with test_tabs
 
@@ -56,6 +56,17 @@ test "a second finger picks a pickup and a tuning, and plucks and taps once each
 
   // The pluck's 90 is against the taps on this side.
   expect levels(tab) == [32, 32, 32, 32, 32, 58]
+}
+
+test "three fingers hold a chord, and a fourth that slides off its fret holds nothing" {
+  tab = playing_aloud()
+  land(tab, "String 2 at fret 1", finger: 1)
+  land(tab, "String 4 at fret 2", finger: 2)
+  land(tab, "String 5 at fret 3", finger: 3)
+  land(tab, "String 6 at fret 5", finger: 4)
+  tab.finger_move("String 6 at fret 5", 50.0, 12.0, finger: 4)
+  for finger in [2, 4, 1, 3] { tab.finger_up(finger: finger) }
+  expect string_notes(tab) == "E4 C4 G3 E3 C3 E2" and levels(tab) == one_tap
 }
 
 test "a second finger doesn't pluck a muted string" {
@@ -117,7 +128,8 @@ fn rest(tab: BrowserTab, hand: OtherHand) {
   }
 }
 
-// All that can be pressed, with one tape for them all, in an order in which each press shows.
+// All that can be pressed, with one tape and a few frets for them all, in an order in which each
+// press shows.
 fn buttons() -> List<Text> {
   var names: List<Text> = ["Swing", "Tap", "Fan"]
   for string in 1..=6 {
@@ -126,6 +138,7 @@ fn buttons() -> List<Text> {
 
   for string in [1, 4, 5] { names.push("Mute string {string}") }
   names.append(["Open G", "DADGAD", "E minor", "Standard", "Neck", "Bridge", "Middle"])
+  names.append(["String 3 at fret 7", "Capo at fret 2", "Open strings", "Capo off"])
   names + ["Keys", "Why does it howl?", "Silence", "Switch on", css(".mark:first-child")]
 }
 
@@ -133,7 +146,7 @@ fn buttons() -> List<Text> {
 // when the frames fall, so Swing has a test of its own.
 fn press_them_all(hand: OtherHand, press: fn(BrowserTab, Str)) -> List<Text> {
   tab = playing_aloud()
-  expect tab.count(css("button:not(.mark), summary")) == Set.of(buttons()).size - 2
+  expect tab.count(css("button:not(.mark), summary")) == Set.of(buttons()).size - 5
   rest(tab, hand)
   var shown = List<Text>()
   for button in buttons() {

@@ -27,7 +27,9 @@ pub type Guitar { pub readonly strings: List<GuitarString> }
 pub fn Guitar.new(setup: Setup, rate: Rate) -> Guitar {
   claim every string in result.strings { string.is_still() and not string.is_muted }
 
-  Guitar { strings: List.filled_by(string_count, i => GuitarString(setup.pitch(i), setup.pickup, rate)) }
+  Guitar {
+    strings: List.filled_by(string_count, i => GuitarString(setup.pitch(i), setup.pickup, rate)),
+  }
 }
 
 // Moves on by one sample, and returns what the pickup sends to the amplifier.

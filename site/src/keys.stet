@@ -52,6 +52,9 @@ pub view Guide() {
       <li><b>"Drag the hook"</b> " to slide it along the rail."</li>
       <li><b>"Drag the ring"</b> " under it to turn it."</li>
       <li><b>"Click a note"</b> " on a bit of tape to hold it."</li>
+      <li>
+        <b>"Click a fret"</b> " to hold a string there, or its number to put the capo across."
+      </li>
     </ul>
     <details>
       <summary>"Why does it howl?"</summary>

@@ -59,6 +59,7 @@ test "the other controls strike nothing, and the tuning reaches the rig" {
   tab = playing_aloud()
   for label in [
     "Neck", "Bridge", "Middle", "Open G", "E minor", "Standard", "DADGAD", "Swing", "Fan",
+    "String 1 at fret 12", "Capo at fret 5", "Open strings", "Capo off",
   ] {
     tab.click(label)
     expect levels(tab) == one_tap

@@ -2,7 +2,7 @@
 import ./amp { Gain }
 import ./guitar { Strike }
 import ./hanging { Hanging, Hook, rail_end, rail_start }
-import ./pitch { StringIndex, Tuning }
+import ./pitch { Fret, StringIndex, Tuning, string_count }
 import ./reading { Reading }
 import ./rig { Controls }
 import ./setup { Pickup, Setup }
@@ -43,6 +43,7 @@ live controls = Controls {
 }
 
 pub live reading = Reading.shown(@last_heard, @setup, @muted)
+pub live string_notes = List.filled_by(string_count, i => @setup.note(i, 0))
 pub live howl = @reading.howl()
 
 // Switching on jolts the guitar, so that there's something to hear at once.
@@ -81,6 +82,9 @@ pub fn set_gain(value: Gain) { @gain = value }
 pub fn set_volume(value: Volume) { @volume = value }
 pub fn set_tuning(tuning: Tuning) { @setup.tuning = tuning }
 pub fn set_pickup(pickup: Pickup) { @setup.pickup = pickup }
+pub fn set_fret(string: StringIndex, fret: Fret) { @setup.frets[string] = fret }
+pub fn open_strings() { @setup.frets = [0; 6] }
+pub fn set_capo(fret: Fret) { @setup.capo = fret }
 
 pub fn slide_to(meters: F64) { @hanging.hook = meters.clamp(rail_start, rail_end) }
 pub fn turn_to(degrees: F64) { @hanging.turn = degrees.clamp(-180.0, 180.0) }

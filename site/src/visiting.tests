@@ -17,6 +17,7 @@ pub fn switched_on() -> BrowserTab {
 }
 
 pub fn activities(tab: BrowserTab) -> List<Text> { tab.texts(css(".activity")) }
+pub fn string_notes(tab: BrowserTab) -> Text { tab.texts(css(".mute")).join(" ") }
 pub fn is_howling(tab: BrowserTab) -> Bool { tab.count(css(".string.is-feeding")) > 0 }
 
 // With the fan off, so that the guitar stays where it's put.
@@ -30,6 +31,10 @@ pub fn hanging_still_at(meters: Str) -> BrowserTab {
   tab.click("Switch on")
   wait(2s)
   tab
+}
+
+pub fn marks(tab: BrowserTab) -> List<Text> {
+  List.filled_by(tab.count(css(".mark")), i => tab.name_of(css(".mark:nth-child({i + 1})")))
 }
 
 pub fn caption(tab: BrowserTab) -> Text { tab.texts(css(".howl")).join("") }
