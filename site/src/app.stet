@@ -27,6 +27,7 @@ claim never uses Overtone.advance except [Rig.fill]
 view Page() {
   <main
     on.keydown={keys.press(event)}
+    on.keyup={keys.release(event)}
     on.touchstart={fingers.begin(event.handle)}
     on.pointercancel={fingers.give_up()}
     on.touchend={fingers.end(event.handle)}

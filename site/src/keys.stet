@@ -1,10 +1,20 @@
 // The keyboard's shortcuts, and the guide that lists them.
 import widgets/shortcuts { Command }
+import ./bar { Way }
 import ./pitch { StringIndex }
 import ./player
 import ./session
 
-type Action = silence | switch_on | tap | swing | fan | slide(F64) | turn(F64) | mute(StringIndex)
+type Action =
+  | silence
+  | switch_on
+  | tap
+  | swing
+  | fan
+  | slide(F64)
+  | turn(F64)
+  | mute(StringIndex)
+  | bar(Way)
 
 // The arrow keys are left to the sliders.
 const commands: List<Command<Action>> = [
@@ -17,6 +27,8 @@ const commands: List<Command<Action>> = [
   Command { id: :slide(0.02), label: "Further", keys: "d" },
   Command { id: :turn(-5.0), label: "Turn left", keys: "q" },
   Command { id: :turn(5.0), label: "Turn right", keys: "e" },
+  Command { id: :bar(:down), label: "Bar down (hold)", keys: "z" },
+  Command { id: :bar(:up), label: "Bar up (hold)", keys: "x" },
   Command { id: :mute(0), label: "Mute string 1", keys: "1" },
   Command { id: :mute(1), label: "Mute string 2", keys: "2" },
   Command { id: :mute(2), label: "Mute string 3", keys: "3" },
@@ -41,7 +53,19 @@ pub fn press(event: KeyEvent) {
     :slide(meters) => session.slide_to(session.hanging.hook + meters)
     :turn(degrees) => session.turn_to(session.hanging.turn + degrees)
     :mute(string) => session.toggle_mute(string)
+    :bar(way) => session.press_bar_key(name_of(event), way)
   }
+}
+
+pub fn release(event: KeyEvent) {
+  // A Mac doesn't report the keys that are let go while Command is down.
+  if event.key == "Meta" { session.release_bar_keys() }
+  session.release_bar_key(name_of(event))
+}
+
+// What a key types may change while it's held, as when Shift goes down.
+fn name_of(event: KeyEvent) -> Text {
+  if event.code.is_empty() { event.key.lower_ascii() } else { event.code }
 }
 
 // This isn't a dialog, which would stand between the player and the Silence button.

@@ -68,7 +68,8 @@ fn payback_of_note(guitar: Guitar, setup: Setup, note: Note) -> F64 {
   joint_payback(in_unison)
 }
 
-pub data OvertoneReading { note: Note, hertz: F64, level: F64, activity: Activity }
+// `unbent` is the note that it has with the bar at rest.
+pub data OvertoneReading { note: Note, unbent: Note, hertz: F64, level: F64, activity: Activity }
   where level >= 0.0
 
 pub data StringReading { overtones: List<OvertoneReading> }
@@ -111,6 +112,7 @@ pub fn Reading.of(guitar: Guitar, setup: Setup) -> Reading {
 
   loudest = loudest_level(guitar)
   Reading.build(
+    setup,
     i => guitar.strings[i].pitch,
     (i, k) => {
       (guitar.strings[i].overtones[k].level(), activity_of(guitar, setup, i, k, loudest))
@@ -136,6 +138,7 @@ pub fn Reading.at_rest(setup: Setup, muted: [Bool; 6], bend: Bend = 0.0) -> Read
   claim result.shows_mutes(muted) and result.is_at_rest()
 
   Reading.build(
+    setup,
     i => setup.pitch(i, bend: bend),
     (i, _) => (0.0, if muted[i] { :muted } else { :still }),
   )
@@ -170,13 +173,23 @@ pub fn Reading.shown(heard: Reading?, setup: Setup, muted: [Bool; 6], bend: Bend
   }
 }
 
-fn Reading.build(pitch_of: fn(Int) -> Pitch, measure: fn(Int, Int) -> (F64, Activity)) -> Reading {
+fn Reading.build(
+  setup: Setup,
+  pitch_of: fn(Int) -> Pitch,
+  measure: fn(Int, Int) -> (F64, Activity),
+) -> Reading {
   Reading {
     strings: List.filled_by(string_count, i => StringReading {
       overtones: List.filled_by(overtone_count, k => {
         (level, activity) = measure(i, k)
         hertz = overtone_hertz(pitch_of(i), k)
-        OvertoneReading { note: Note.nearest(hertz), hertz, level, activity }
+        OvertoneReading {
+          note: Note.nearest(hertz),
+          unbent: setup.note(i, k),
+          hertz,
+          level,
+          activity,
+        }
       }),
     }),
   }

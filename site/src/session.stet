@@ -1,5 +1,6 @@
 // What the player has chosen, and what the strings were last heard to do.
 import ./amp { Gain }
+import ./bar { Bar, Way }
 import ./guitar { Strike }
 import ./hanging { Hanging, Hook, rail_end, rail_start }
 import ./pitch { Fret, StringIndex, Tuning, string_count }
@@ -16,6 +17,7 @@ pub var volume: Volume = defaults.volume
 pub var setup: Setup = defaults.setup
 pub var muted: [Bool; 6] = defaults.muted
 pub var hanging = Hanging()
+var bar = Bar()
 
 // How long the amplifier has been on, for the things that are drawn in motion.
 pub var seconds = 0.0
@@ -31,6 +33,10 @@ var last_heard: Reading? = none
 // Nothing from before a silence is left to be played or shown after it.
 tested claim @is_on or (@strikes.is_empty() and @last_heard is none)
 
+// The bar is dead while the sound is off.
+tested claim @is_on or @bar == Bar()
+
+pub live bend = @bar.bend
 pub live pose = @hanging.pose()
 
 live controls = Controls {
@@ -39,11 +45,12 @@ live controls = Controls {
   gain: @gain,
   volume: @volume,
   setup: @setup,
+  bend: @bend,
   muted: @muted,
 }
 
-pub live reading = Reading.shown(@last_heard, @setup, @muted)
-pub live string_notes = List.filled_by(string_count, i => @setup.note(i, 0))
+pub live reading = Reading.shown(@last_heard, @setup, @muted, bend: @bend)
+pub live string_notes = List.filled_by(string_count, i => @setup.note(i, 0, bend: @bend))
 pub live howl = @reading.howl()
 
 // Switching on jolts the guitar, so that there's something to hear at once.
@@ -57,6 +64,7 @@ pub fn silence() {
   @silences += 1
   @strikes.clear()
   @last_heard = none
+  @bar = Bar()
 }
 
 pub fn strike(strike: Strike) {
@@ -94,6 +102,21 @@ pub fn let_go() { @hanging.let_go() }
 pub fn park(hook: Hook) { @hanging.park(hook) }
 pub fn shove() { @hanging.shove() }
 
+pub fn press_bar_key(key: Str, way: Way) {
+  if @is_on { @bar.press_key(key, way) }
+}
+
+pub fn release_bar_key(key: Str) { @bar.release_key(key) }
+pub fn release_bar_keys() { @bar.release_keys() }
+
+// A key or a button that's let go in another window is never reported.
+task let_go_of_bar_on_blur {
+  loop {
+    await Window.wait_for(["blur"])
+    @bar.let_go()
+  }
+}
+
 task sway {
   var last_frame = await Window.next_frame()
   loop {
@@ -101,6 +124,7 @@ task sway {
     elapsed = (now - last_frame).clamp(1.0, 100.0) / 1000.0
     last_frame = now
     @hanging.advance(elapsed, @is_on)
+    @bar.advance(elapsed)
     if @is_on { @seconds += elapsed }
   }
 }

@@ -21,7 +21,7 @@ action hold_note(spot: SweetSpot) {
   if not has_arrived or session.silences != silences { return }
 
   // A howl that began elsewhere can hang on against a better one, so that's stopped by hand.
-  if session.howl?.note != spot.note {
+  if session.howl?.unbent != spot.note {
     session.strike(:palm)
     session.strike(:tap)
   }

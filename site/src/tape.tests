@@ -1,6 +1,6 @@
 import test_tabs { BoundingBox, css, open_tab, wait }
 import ./player { Audio }
-import ./visiting { NoAudio, caption, hanging_still_at, shown, switched_on }
+import ./visiting { NoAudio, caption, hanging_still_at, marks, shown, switched_on }
 
 with test_tabs, Audio = NoAudio {}
 
@@ -57,4 +57,21 @@ test "a mark lies under the place where it takes the guitar" {
   tab.click(mark)
   wait(2s)
   expect middle(tab.bounding_box(mark)).is_near(middle(tab.bounding_box(css(".hook"))), 2.0)
+}
+
+test "the marks hold still during a bend, and one whose note is being bent doesn't strike it again" {
+  set_time_limit(120s)
+  tab = hanging_still_at("0.8")
+  at_rest = marks(tab)
+  tab.key_down("z")
+  wait(100ms)
+  tab.key_down("x")
+  wait(500ms)
+  expect caption(tab).starts_with("G♯4") and marks(tab) == at_rest
+  tab.click("Hold A4 at 0.80 m")
+  for _ in 0..25 {
+    wait(50ms)
+    expect caption(tab).starts_with("G♯4") and caption(tab).ends_with("Hz")
+    expect tab.count(css(".string.is-fading")) == 0
+  }
 }
