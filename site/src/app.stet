@@ -10,6 +10,7 @@ import ./player { Audio, BrowserAudio }
 import ./rig { Rig }
 import ./session
 import ./stage { Stage }
+import ./whammy { Whammy }
 
 with Audio = BrowserAudio {}
 
@@ -53,6 +54,7 @@ view Page() {
     <div class="studio">
       <div class="instrument">
         <Stage/>
+        <Whammy/>
         <Board/>
       </div>
       <div class="controls">

@@ -1,4 +1,4 @@
-import test_tabs { becomes_true, css, open_tab, role, wait }
+import test_tabs { BrowserTab, becomes_true, css, open_tab, role, wait }
 import ./visiting { NoAudio, activities, caption, hanging_still_at, is_howling, switched_on }
 
 with test_tabs, Audio = NoAudio {}
@@ -67,6 +67,32 @@ test "on a phone nothing spills out, and Silence stays in reach at the bottom of
   tab.click("Why does it howl?")
   tab.scroll_by(css(".guide"), 0.0, 2000.0)
   expect 0.0 <= tab.bounding_box("Silence").y < 20.0
+}
+
+fn is_on_screen(tab: BrowserTab, part: Str, width: Int, height: Int) -> Bool {
+  box = tab.bounding_box(css(part))
+  box.x >= 0.0
+    and box.y >= 0.0
+    and box.x + box.width <= F64(width)
+    and box.y + box.height <= F64(height)
+}
+
+test "all that's played shows at once on a laptop or a tablet, even under the notice about sound" {
+  set_time_limit(120s)
+  tab = if each(true, false) { switched_on() } else { open_tab("/") }
+  for (width, height) in [(1366, 768), (1280, 800), (1024, 768), (820, 1180), (1920, 1080)] {
+    tab.resize(width, height)
+    parts = [".stage", ".whammy", ".board", ".neck"]
+    expect parts.filter(part => not is_on_screen(tab, part, width, height)) == []
+    expect not tab.overflows_horizontally(css("html, .neck, .whammy, .segmented"))
+  }
+}
+
+test "on a phone the bar and the guitar show together, and the frets don't scroll sideways" {
+  tab = switched_on()
+  tab.resize(390, 640)
+  expect is_on_screen(tab, ".stage > svg", 390, 640) and is_on_screen(tab, ".whammy", 390, 640)
+  expect not tab.overflows_horizontally(css("html, .neck, .fingerboard, .whammy"))
 }
 
 test "random use neither panics nor hangs" {

@@ -64,7 +64,7 @@ pub fn release(event: KeyEvent) {
 }
 
 // What a key types may change while it's held, as when Shift goes down.
-fn name_of(event: KeyEvent) -> Text {
+pub fn name_of(event: KeyEvent) -> Text {
   if event.code.is_empty() { event.key.lower_ascii() } else { event.code }
 }
 
@@ -79,6 +79,7 @@ pub view Guide() {
       <li>
         <b>"Click a fret"</b> " to hold a string there, or its number to put the capo across."
       </li>
+      <li><b>"Drag the bar"</b> " to bend every string, or hold Z or X. It springs back."</li>
     </ul>
     <details>
       <summary>"Why does it howl?"</summary>

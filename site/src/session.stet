@@ -109,6 +109,18 @@ pub fn press_bar_key(key: Str, way: Way) {
 pub fn release_bar_key(key: Str) { @bar.release_key(key) }
 pub fn release_bar_keys() { @bar.release_keys() }
 
+pub fn grab_bar(pointer: Int, at: F64, is_on_handle: Bool) {
+  if @is_on { @bar.grab(pointer, at, is_on_handle) }
+}
+
+pub fn drag_bar(pointer: Int, to: F64) { @bar.drag(pointer, to) }
+pub fn release_bar(pointer: Int) { @bar.release(pointer) }
+
+// The browser has cancelled this pointer.
+pub fn drop_bar(pointer: Int) {
+  if @bar.is_held_by(pointer) { @bar.let_go() }
+}
+
 // A key or a button that's let go in another window is never reported.
 task let_go_of_bar_on_blur {
   loop {
