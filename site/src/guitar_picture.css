@@ -23,3 +23,25 @@
   stroke: oklch(76% 0.18 var(--hue) / 0.25);
   stroke-width: 4;
 }
+
+.capo,
+.fingertip {
+  stroke: #1a1210;
+  stroke-width: 0.7;
+}
+
+.capo { fill: #6fc2bb; }
+.fingertip { fill: #fff3dc; }
+
+.arm path {
+  fill: none;
+  stroke: #8d9298;
+  stroke-width: 3;
+  stroke-linecap: round;
+  stroke-linejoin: round;
+}
+
+.arm .tip {
+  stroke: #fffaf0;
+  stroke-width: 5.5;
+}

@@ -1,8 +1,8 @@
 // The guitar and its strap, drawn around the middle of its body.
-import ./pitch { StringIndex }
+import ./pitch { Bend, Fret, StringIndex }
 import ./reading { Reading, StringReading }
 import ./scene
-import ./setup { Pickup }
+import ./setup { Pickup, Setup }
 import ./waves
 
 const body = "M-11-44C-16-42-22-44-24-54C-25-62-26-73-31-73C-39-72-45-54-43-40C-41-26-33-18-34-6"
@@ -27,7 +27,7 @@ fn slice(yaw: F64, depth: F64) -> Text {
 }
 
 // A stack of flat slices, drawn from the far side to the near one, makes it look solid as it turns.
-pub view GuitarPicture(yaw: F64, reading: Reading, pickup: Pickup) {
+pub view GuitarPicture(yaw: F64, reading: Reading, setup: Setup, bend: Bend) {
   live is_facing_us = yaw.cos() > 0.0
   live near_side = if @is_facing_us { thickness / 2.0 } else { -thickness / 2.0 }
 
@@ -39,6 +39,9 @@ pub view GuitarPicture(yaw: F64, reading: Reading, pickup: Pickup) {
     </radialGradient>
   </defs>
   <Strap yaw={yaw}/>
+  if not @is_facing_us {
+    <g transform={slice(yaw, -@near_side)}><Arm bend={bend}/></g>
+  }
   for i in 0..slices {
     <g class="edge" transform={slice(yaw, @near_side * (2.0 * F64(i) / F64(slices) - 1.0))}>
       if i >= slices / 2 { <path d={neck} fill="#8a6534" stroke="#8a6534"/> }
@@ -49,11 +52,17 @@ pub view GuitarPicture(yaw: F64, reading: Reading, pickup: Pickup) {
     <path d={body} fill="url(#sunburst)" stroke="#f0a63c55"/>
     <path d={neck} fill="#dcb26e"/>
     if @is_facing_us {
-      <Front pickup={pickup}/>
-      for i, string in reading.strings key i { <Wire index={i} string={string}/> }
+      <Front pickup={setup.pickup}/>
+      for i, string in reading.strings key i {
+        <Wire index={i} string={string} held={setup.frets[i]} sounding={setup.sounding_fret(i)}/>
+      }
+      <Arm bend={bend}/>
     } else {
       <rect x="-12" y="-50" width="24" height="26" rx="2" fill="#b9bcc0"/>
       <rect x="-17" y="2" width="34" height="48" rx="3" fill="#e9dfc8"/>
+    }
+    if setup.capo > 0 {
+      <rect class="capo" x="-15" y={stop_y(setup.capo) - 2.5} width="30" height="5" rx="2.5"/>
     }
   </g>
 }
@@ -95,8 +104,19 @@ view Front(pickup: Pickup) {
 
 fn fret_y(fret: F64) -> F64 { bridge_y - string_length * (-fret / 12.0).exp2() }
 
+// A finger or a capo presses just behind its fret.
+fn stop_y(fret: Fret) -> F64 { fret_y(F64(fret) - 0.4) }
+
+// The bar swings about the bridge. It reaches past the body, so that it shows from behind too.
+view Arm(bend: Bend) {
+  <g class="arm" transform="translate(14 {bridge_y + 3.0}) rotate({(-3.5 * bend).to_fixed(1)})">
+    <path d="M0 0L14-5L38-46"/>
+    <path class="tip" d="M38-46L45-58"/>
+  </g>
+}
+
 // Each string is drawn along the x axis, and then stood up between the bridge and the nut.
-view Wire(index: StringIndex, string: StringReading) {
+view Wire(index: StringIndex, string: StringReading, held: Fret, sounding: Fret) {
   live lead = string.lead()
   live side = 2.5 - F64(index)
 
@@ -105,7 +125,8 @@ view Wire(index: StringIndex, string: StringReading) {
     style.--hue={@lead.note.hue()}
     transform="translate({@side * 4.8} {bridge_y}) rotate({-90.0 - @side * 0.42})"
   >
-    <path class="blur" d={waves.blur(string, string_length, 5.0)}/>
+    <path class="blur" d={waves.blur(string, bridge_y - fret_y(F64(sounding)), 5.0)}/>
     <path class="core" d="M0 0H{string_length}" stroke-width={0.5 + 0.1 * F64(index)}/>
+    if held > 0 { <circle class="fingertip" cx={bridge_y - stop_y(held)} r="3.2"/> }
   </g>
 }

@@ -77,7 +77,8 @@ pub view Guide() {
       <li><b>"Drag the ring"</b> " under it to turn it."</li>
       <li><b>"Click a note"</b> " on a bit of tape to hold it."</li>
       <li>
-        <b>"Click a fret"</b> " to hold a string there, or its number to put the capo across."
+        <b>"Click a fret"</b> " to hold a string there, or its number for the capo. The higher one "
+        "sounds, and Open strings lifts the frets."
       </li>
       <li><b>"Drag the bar"</b> " to bend every string, or hold Z or X. It springs back."</li>
     </ul>
@@ -92,6 +93,7 @@ pub view Guide() {
     <details class="wide-only">
       <summary>"Keys"</summary>
       <shortcuts.Sheet commands={commands}/>
+      <p>"Tab to a string's frets, the capo or the bar, and the arrows move it."</p>
     </details>
   </section>
 }

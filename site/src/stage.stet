@@ -53,7 +53,8 @@ pub view Stage() {
         <GuitarPicture
           yaw={scene.yaw(session.pose)}
           reading={session.reading}
-          pickup={session.setup.pickup}
+          setup={session.setup}
+          bend={session.bend}
         />
         if session.is_on { <circle class="knock" key={session.taps} r="60"/> }
       </g>

@@ -12,8 +12,8 @@ test "the caption, the board and the guitar agree about the first howl" {
   expect activities(tab)[2..4] == ["Feeding itself D5", "Feeding itself D5"]
   expect tab.texts(css(".lamp.is-lit")) == ["D5", "D5"]
   expect tab.count(css(".guitar .wire.is-feeding")) == 2
+  expect tab.count(css(".guitar .wire.is-feeding:nth-last-child(5)")) == 1
   expect tab.count(css(".guitar .wire.is-feeding:nth-last-child(4)")) == 1
-  expect tab.count(css(".guitar .wire.is-feeding:nth-last-child(3)")) == 1
 }
 
 test "left to the fan, one overtone after another blooms and gives way" {
@@ -84,6 +84,42 @@ test "the amplifier's knobs and the guitar's pickups show what's been chosen" {
   // The neck pickup is 22% of the way along a string of 214 units, from a bridge at y = 38.
   y = tab.attribute(css(".coil.is-chosen"), "y")?.to_float() else 0.0
   expect (y + 3.5).is_near(-9.08, 0.01)
+}
+
+fn number(tab: BrowserTab, target: Str, attribute: Str) -> F64 {
+  tab.attribute(css(target), attribute)?.to_float() else panic("it's a number")
+}
+
+// A string is 214 units long, from y = 38. Its frets 2, 3, 11 and 12 are at 191, 180, 113 and 107.
+test "the guitar shows the capo and the held frets, and a string moves only below them" {
+  tab = open_tab("/")
+  expect tab.count(css(".guitar .capo, .fingertip")) == 0
+  for label in ["String 6 at fret 12", "Capo at fret 3"] { tab.click(label) }
+  expect tab.count(css(".fingertip")) == 1
+  expect 107.0 < number(tab, "g.wire:nth-last-child(3) .fingertip", "cx") < 113.0
+  expect 180.0 < 38.0 - (number(tab, ".guitar .capo", "y") + 2.5) < 191.0
+  for (string, end) in [(3, "L107.0 "), (4, "L180.0 ")] {
+    path = tab.attribute(css("g.wire:nth-last-child({string}) .blur"), "d") else ""
+    expect path.contains(end) and not path.contains("L214.0 ")
+  }
+
+  for label in ["Open strings", "Capo off"] { tab.click(label) }
+  expect tab.count(css(".guitar .capo, .fingertip")) == 0
+}
+
+test "the guitar's bar moves with the bend, whichever way the guitar is facing" {
+  set_time_limit(120s)
+  tab = switched_on()
+  tab.type("Angle", each("0", "-90"))
+  wait(500ms)
+  for (key, angle) in [("z", "42.0"), ("x", "-7.0")] {
+    expect tab.attribute(css(".arm"), "transform") == "translate(14 41) rotate(0.0)"
+    tab.key_down(key)
+    wait(1100ms)
+    expect tab.attribute(css(".arm"), "transform") == "translate(14 41) rotate({angle})"
+    tab.key_up(key)
+    wait(200ms)
+  }
 }
 
 test "the bead on the ring is on the amplifier's side while the guitar faces it" {
