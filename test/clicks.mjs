@@ -1,30 +1,13 @@
 #!/usr/bin/env node
 // Works the built page's controls during the A4 howl, and listens for a click.
 import assert from "node:assert/strict";
-import { setTimeout as sleep } from "node:timers/promises";
-import { eventually, isHowling, isRigSilent, press, readMeter, slide, withSound } from "./support/listening.mjs";
+import { eventually, isHowling, isRigSilent, listenForClicks, press, slide, withSound } from "./support/listening.mjs";
 
 await withSound(async ({ run, hears }) => {
+  const { edgeOver, isSmooth } = listenForClicks(run);
   const click = async (label) => assert(await run(press, label), `there's no ${label}`);
   const howls = (note, hertz) =>
     hears(`${note} howls`, (sound) => isHowling(sound) && Math.abs(sound.hertz - hertz) < 6);
-
-  // This goes by the sound's own clock, which falls behind on a busy machine.
-  const edgeOver = async (seconds, act) => {
-    await run(readMeter);
-    await act?.();
-    const end = (await run(() => ear.context.currentTime)) + seconds;
-    while ((await run(() => ear.context.currentTime)) < end) await sleep(20);
-    return (await run(readMeter)).edge;
-  };
-
-  const isSmooth = async (what, act) => {
-    const before = await edgeOver(0.2);
-    const during = await edgeOver(1.5, act);
-    const times = during / Math.max(before, await edgeOver(0.2));
-    assert(times <= 2, `${what} is ${times.toFixed(1)} times as sharp as the steady sound`);
-    console.log(`ok: ${what} is ${times.toFixed(1)} times as sharp`);
-  };
 
   const holdA4 = async () => {
     await click("Hold A4 at 0.80");

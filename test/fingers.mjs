@@ -43,7 +43,8 @@ await withPage(chromium, process.env.SITE, eavesdrop, async (_, send) => {
 
   // The last mute is made long, so that it's under the finger wherever the page has coasted to.
   await look(() => {
-    document.querySelector(".string:last-child .mute").style.cssText = "height: 9000px; align-self: start";
+    document.querySelector(".string:last-child .mute").style.cssText =
+      "height: 9000px; align-self: start; position: relative; z-index: 2";
     addEventListener("touchstart", (event) => (window.wasCoasting = !event.cancelable));
   });
   const onTheMute = { x: (await middleOf(".mute")).x, y: 500 };

@@ -59,7 +59,7 @@ export function isRigSilent() {
 }
 
 export function press(label) {
-  const buttons = [...document.querySelectorAll("button")];
+  const buttons = [...document.querySelectorAll("button, input[type=radio]")];
   const button = buttons.find((it) => (it.ariaLabel ?? it.textContent).trim().startsWith(label));
   button?.click();
   return button !== undefined;
@@ -81,6 +81,27 @@ export async function eventually(what, check) {
 }
 
 export const isHowling = ({ peak }) => peak > 0.05;
+
+export function listenForClicks(run) {
+  // This goes by the sound's own clock, which falls behind on a busy machine.
+  const edgeOver = async (seconds, act) => {
+    await run(readMeter);
+    await act?.();
+    const end = (await run(() => ear.context.currentTime)) + seconds;
+    while ((await run(() => ear.context.currentTime)) < end) await sleep(20);
+    return (await run(readMeter)).edge;
+  };
+
+  const isSmooth = async (what, act) => {
+    const before = await edgeOver(0.2);
+    const during = await edgeOver(1.5, act);
+    const times = during / Math.max(before, await edgeOver(0.2));
+    assert(times <= 2, `${what} is ${times.toFixed(1)} times as sharp as the steady sound`);
+    console.log(`ok: ${what} is ${times.toFixed(1)} times as sharp`);
+  };
+
+  return { edgeOver, isSmooth };
+}
 
 // Switches the page on and hands it to `play`. Whatever that does, every sample has to be under the
 // ceiling, and no larger than the rig made it.
