@@ -19,6 +19,7 @@ pub type Bar {
 
 pub fn Bar.new() -> Bar { Bar {} }
 
+pub spec fn Bar.is_free(self) -> Bool { @hand is none and @keys.is_empty() }
 pub fn Bar.is_held_by(self, pointer: Int) -> Bool { @hand?.pointer == pointer }
 
 pub fn Bar.press_key(edit self, key: Str, way: Way) { @keys[key] = way }
@@ -33,6 +34,8 @@ pub fn Bar.grab(edit self, pointer: Int, at: F64, is_on_handle: Bool) {
 }
 
 pub fn Bar.drag(edit self, pointer: Int, to: F64) {
+  claim old @is_held_by(pointer) or identical(self, old self)
+
   if @hand is some(hand) and hand.pointer == pointer { @move_to(to + hand.offset) }
 }
 
@@ -41,11 +44,25 @@ pub fn Bar.release(edit self, pointer: Int) {
 }
 
 // Whatever held it has to take it afresh.
-pub fn Bar.let_go(edit self) { self = Bar { bend: @bend } }
+pub fn Bar.let_go(edit self) {
+  claim @is_free() and @bend == old @bend
+
+  self = Bar { bend: @bend }
+}
 
 // Moves on by a frame.
 pub fn Bar.advance(edit self, seconds: F64) {
   require 0.0 < seconds <= 0.1
+
+  claim identical(self, Bar { ..old self, bend: @bend })
+
+  // No key moves it while a pointer holds it, or while another key pushes the other way.
+  claim if @hand is not none or (@is_pushed(:down) and @is_pushed(:up)) { @bend == old @bend }
+
+  // Let go, it comes 120 semitones a second nearer to rest, and stops exactly there.
+  claim if @is_free() {
+    @bend == 0.0 or @bend.abs() <= old @bend.abs() - 120.0 * seconds + 1e-9
+  }
 
   if @hand is not none { return }
   match (@is_pushed(:down), @is_pushed(:up)) {

@@ -26,10 +26,17 @@ pub type Guitar { pub readonly strings: List<GuitarString> }
 
 pub fn Guitar.new(setup: Setup, rate: Rate) -> Guitar {
   claim every string in result.strings { string.is_still() and not string.is_muted }
+  claim every i in 0..string_count {
+    result.strings[i].is_tuned_to(setup.pitch(i), setup.pickup, rate)
+  }
 
   Guitar {
     strings: List.filled_by(string_count, i => GuitarString(setup.pitch(i), setup.pickup, rate)),
   }
+}
+
+pub spec fn Guitar.is_tuned_like(self, before: Guitar) -> Bool {
+  every i in 0..string_count { @strings[i].is_tuned_like(before.strings[i]) }
 }
 
 // Moves on by one sample, and returns what the pickup sends to the amplifier.
@@ -37,6 +44,7 @@ pub fn Guitar.advance(edit self, returning: Pressure) -> F64 {
   claim every i in 0..string_count { keeps_the_rules(old @strings[i], @strings[i], returning) }
   claim identical(result, @strings.sum(string => string.signal()))
   claim if old @strings.all(string => string.is_muted) { result == 0.0 }
+  claim @is_tuned_like(old self)
 
   var signal = 0.0
   for i in 0..string_count { signal += @strings[i].advance(returning) }
@@ -44,7 +52,7 @@ pub fn Guitar.advance(edit self, returning: Pressure) -> F64 {
 }
 
 pub fn Guitar.set_muted(edit self, string: StringIndex, is_muted: Bool) {
-  claim @strings[string].is_muted == is_muted
+  claim @strings[string].is_muted == is_muted and @is_tuned_like(old self)
   claim @strings[string].is_no_louder_than(old @strings[string])
   claim if not is_muted {
     identical(@strings[string].overtones, old @strings[string].overtones)
@@ -58,6 +66,7 @@ pub fn Guitar.set_muted(edit self, string: StringIndex, is_muted: Bool) {
 }
 
 pub fn Guitar.strike(edit self, strike: Strike) {
+  claim @is_tuned_like(old self)
   claim every i in 0..string_count { @strings[i].is_muted == old @strings[i].is_muted }
   claim every i in 0..string_count { strike.touches(i) or identical(@strings[i], old @strings[i]) }
   claim if strike is :palm {
@@ -79,7 +88,7 @@ pub fn Guitar.strike(edit self, strike: Strike) {
 }
 
 pub fn Guitar.take_strikes(edit self, strikes: [Strike]) {
-  claim @shows_only(strikes, old self)
+  claim @shows_only(strikes, old self) and @is_tuned_like(old self)
 
   for at, strike in strikes {
     invariant @shows_only(strikes[..at], old self)
@@ -102,6 +111,11 @@ pub fn Guitar.retune(edit self, pitches: [Pitch], pickup: Pickup, rate: Rate) {
   require pitches.size == string_count
 
   claim every i in 0..string_count { @strings[i].is_no_louder_than(old @strings[i]) }
+  claim every i in 0..string_count {
+    @strings[i].has_energies_of(old @strings[i])
+      and @strings[i].is_muted == old @strings[i].is_muted
+      and @strings[i].is_tuned_to(pitches[i], pickup, rate)
+  }
 
   for i, edit string in @strings { string.retune(pitches[i], pickup, rate) }
 }

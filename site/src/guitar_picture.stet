@@ -127,6 +127,8 @@ view Wire(index: StringIndex, string: StringReading, held: Fret, sounding: Fret)
   >
     <path class="blur" d={waves.blur(string, bridge_y - fret_y(F64(sounding)), 5.0)}/>
     <path class="core" d="M0 0H{string_length}" stroke-width={0.5 + 0.1 * F64(index)}/>
-    if held > 0 { <circle class="fingertip" cx={bridge_y - stop_y(held)} r="3.2"/> }
+    if held > 0 {
+      <circle class="fingertip" cx={bridge_y - stop_y(held)} r="3.2"/>
+    }
   </g>
 }

@@ -15,6 +15,7 @@ pub type GuitarString {
 
 pub fn GuitarString.new(pitch: Pitch, pickup: Pickup, rate: Rate) -> GuitarString {
   claim result.is_still() and not result.is_muted
+  claim result.is_tuned_to(pitch, pickup, rate)
 
   GuitarString {
     overtones: List.filled_by(overtone_count, i => Overtone(voice_of(pitch, i, pickup), rate)),
@@ -43,6 +44,21 @@ pub spec fn GuitarString.is_no_louder_than(self, before: GuitarString) -> Bool {
   every i in 0..overtone_count { @overtones[i].energy() <= before.overtones[i].energy() }
 }
 
+pub spec fn GuitarString.has_energies_of(self, before: GuitarString) -> Bool {
+  every i in 0..overtone_count { @overtones[i].energy() == before.overtones[i].energy() }
+}
+
+// Whether each overtone moves just as that of a new string at this pitch would.
+pub spec fn GuitarString.is_tuned_to(self, pitch: Pitch, pickup: Pickup, rate: Rate) -> Bool {
+  identical(@pitch, pitch)
+    and every i in 0..overtone_count { @overtones[i].has_voice(voice_of(pitch, i, pickup), rate) }
+}
+
+pub spec fn GuitarString.is_tuned_like(self, before: GuitarString) -> Bool {
+  identical(@pitch, before.pitch)
+    and every i in 0..overtone_count { @overtones[i].has_voice_of(before.overtones[i]) }
+}
+
 // What the pickup should hear of it.
 pub spec fn GuitarString.signal(self) -> F64 {
   if @is_muted { 0.0 } else { @overtones.sum(overtone => overtone.signal()) }
@@ -50,7 +66,7 @@ pub spec fn GuitarString.signal(self) -> F64 {
 
 // Moves on by one sample, and returns what the string gives the pickup.
 pub fn GuitarString.advance(edit self, returning: Pressure) -> F64 {
-  claim keeps_the_rules(old self, self, returning)
+  claim keeps_the_rules(old self, self, returning) and @is_tuned_like(old self)
   claim if old @is_muted { identical(self, old self) }
   claim identical(result, @signal()) and if @is_muted { result == 0.0 }
 
@@ -65,7 +81,7 @@ pub fn GuitarString.advance(edit self, returning: Pressure) -> F64 {
 }
 
 pub fn GuitarString.set_muted(edit self, is_muted: Bool) {
-  claim @is_muted == is_muted and @is_no_louder_than(old self)
+  claim @is_muted == is_muted and @is_no_louder_than(old self) and @is_tuned_like(old self)
   claim if not is_muted { identical(@overtones, old @overtones) }
 
   if is_muted { @stop() }
@@ -73,7 +89,7 @@ pub fn GuitarString.set_muted(edit self, is_muted: Bool) {
 }
 
 pub fn GuitarString.stop(edit self) {
-  claim @is_muted == old @is_muted and @is_still()
+  claim @is_muted == old @is_muted and @is_still() and @is_tuned_like(old self)
 
   for edit overtone in @overtones { overtone.stop() }
 }
@@ -82,7 +98,7 @@ pub fn GuitarString.stop(edit self) {
 pub fn GuitarString.strike(edit self, strength: F64) {
   require strength.abs() <= 1.0
 
-  claim @is_muted == old @is_muted
+  claim @is_muted == old @is_muted and @is_tuned_like(old self)
 
   if @is_muted { return }
   for i, edit overtone in @overtones { overtone.displace(strength / F64(i + 1)) }
@@ -90,6 +106,7 @@ pub fn GuitarString.strike(edit self, strength: F64) {
 
 pub fn GuitarString.retune(edit self, pitch: Pitch, pickup: Pickup, rate: Rate) {
   claim @is_muted == old @is_muted and @is_no_louder_than(old self)
+  claim @has_energies_of(old self) and @is_tuned_to(pitch, pickup, rate)
 
   @pitch = pitch
   for i, edit overtone in @overtones { overtone.retune(voice_of(pitch, i, pickup), rate) }

@@ -60,10 +60,16 @@ pub type Overtone {
   claim @position.abs() <= widest_swing and @velocity.abs() <= widest_swing
 
 pub fn Overtone.new(voice: Voice, rate: Rate) -> Overtone {
-  claim result.is_still()
+  claim result.is_still() and result.has_voice(voice, rate)
 
   Overtone { step: Step(voice, rate) }
 }
+
+pub spec fn Overtone.has_voice(self, voice: Voice, rate: Rate) -> Bool {
+  identical(@step, Step(voice, rate))
+}
+
+pub spec fn Overtone.has_voice_of(self, other: Overtone) -> Bool { identical(@step, other.step) }
 
 pub fn Overtone.is_still(self) -> Bool { @position == 0.0 and @velocity == 0.0 }
 pub fn Overtone.energy(self) -> F64 { @position * @position + @velocity * @velocity }
@@ -124,7 +130,7 @@ const clear_of_frets = 36.0
 
 // Moves on by one sample.
 pub fn Overtone.advance(edit self, returning: Pressure) {
-  claim grows_by_the_rule(old self, self, returning)
+  claim grows_by_the_rule(old self, self, returning) and @has_voice_of(old self)
 
   // It gains no less than that either, so the two sums can't be padded to excuse some growth.
   claim if old @energy() <= clear_of_frets {
@@ -210,6 +216,7 @@ pub fn Overtone.stop(edit self) {
 
 pub fn Overtone.retune(edit self, voice: Voice, rate: Rate) {
   claim @energy() == old @energy() and @is_still() == old @is_still()
+  claim @has_voice(voice, rate)
 
   @step = Step(voice, rate)
 }

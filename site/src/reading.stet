@@ -94,12 +94,15 @@ pub spec fn Reading.is_at_rest(self) -> Bool {
   }
 }
 
-// Whether it has each overtone's real level, and shows just the right ones as feeding themselves.
+// Whether it has each overtone's real level and pitch, and shows just the right ones as feeding
+// themselves.
 pub spec fn Reading.is_true_to(self, guitar: Guitar, setup: Setup) -> Bool {
   every i in 0..string_count {
     every k in 0..overtone_count {
       shown = @strings[i].overtones[k]
       identical(shown.level, guitar.strings[i].overtones[k].level())
+        and identical(shown.hertz, overtone_hertz(guitar.strings[i].pitch, k))
+        and shown.note == Note.nearest(shown.hertz)
         and (shown.activity == :feeding) == feeds_itself(guitar, setup, i, k)
     }
   }

@@ -35,6 +35,10 @@ type Circuit {
   slides: Slides,
   rate: Rate,
 }
+  // Each string is always tuned to just where its slide has got to.
+  claim every i in 0..string_count {
+    @guitar.strings[i].is_tuned_to(@slides.pitch(@setup.tuning, i), @setup.pickup, @rate)
+  }
 
 fn Circuit.new(controls: Controls, rate: Rate) -> Circuit {
   Circuit {
@@ -61,18 +65,22 @@ fn Circuit.follow(edit self, controls: Controls) {
     }
   }
 
+  claim @setup == controls.setup and @slides.lead_to(controls.setup, controls.bend)
+  claim @rate == old @rate and identical(@seams, old @seams)
+  claim if old @slides.end_within(@rate / 25) { @slides.end_within(@rate / 25) }
+  claim if old @slides.lead_to(controls.setup, controls.bend) { identical(@slides, old @slides) }
+
   is_a_jump = not controls.setup.only_slides_from(@setup)
   @setup = controls.setup
-  if is_a_jump { @retune() }
+  if is_a_jump {
+    @guitar.retune(@slides.pitches(@setup.tuning), @setup.pickup, @rate)
+  }
+
   @slides.aim(controls.setup, controls.bend, @rate)
   for i in 0..string_count { @guitar.set_muted(i, controls.muted[i]) }
   @amp.set_gain(controls.gain, @rate)
   @air.move_guitar(controls.pose)
   @speakers.set_volume(controls.volume)
-}
-
-fn Circuit.retune(edit self) {
-  @guitar.retune(@slides.pitches(@setup.tuning), @setup.pickup, @rate)
 }
 
 // What shakes the strings in the next sample: the sound in the air, as the body passes it on.
@@ -109,8 +117,16 @@ fn Circuit.advance(edit self) -> (F32, F32) {
     @guitar.strings[i].is_muted == old @guitar.strings[i].is_muted
   }
 
+  claim @setup == old @setup and @rate == old @rate and @slides.lead_where(old @slides)
+  claim every samples: Int {
+    if old @slides.end_within(samples) { @slides.end_within(samples - 1) }
+  }
+
   signal = @guitar.advance(@body.pass_on(@air.returning()))
-  if @slides.advance() { @retune() }
+  if @slides.advance() {
+    @guitar.retune(@slides.pitches(@setup.tuning), @setup.pickup, @rate)
+  }
+
   sample = @amp.amplify(signal)
   @air.send(sample)
   @speakers.play(sample, mending: @amp.effect_of(@seams.advance(), signal))
@@ -131,6 +147,10 @@ spec fn Circuit.after(self, samples: Int) -> Circuit {
 pub type Rig { rate: Rate, circuit: Circuit? = none }
   // However the controls are worked, no old sound has more than a twenty-fifth of a second left.
   claim if @circuit is some(circuit) { circuit.seams.end_within(@rate / 25) }
+  // Nor has any slide.
+  claim if @circuit is some(circuit) {
+    circuit.rate == @rate and circuit.slides.end_within(@rate / 25)
+  }
 
 pub fn Rig.new(rate: Rate) -> Rig {
   claim not result.is_on()
@@ -167,6 +187,26 @@ pub spec fn Rig.energy(self, string: StringIndex, overtone: OvertoneIndex) -> F6
   circuit.guitar.strings[string].overtones[overtone].energy()
 }
 
+// Whether it's on, and its strings will have slid to this setup and bend after this many samples.
+pub spec fn Rig.reaches(self, setup: Setup, bend: Bend, samples: Int) -> Bool {
+  circuit = @circuit else return false
+  circuit.setup == setup
+    and circuit.slides.lead_to(setup, bend)
+    and circuit.slides.end_within(samples)
+}
+
+// With the bar at rest, a string is exactly at its tuning plus its fret or capo, whatever came
+// before. It's then just like a new open string at that note.
+pub proof fn ends_in_tune(rig: Rig, setup: Setup, string: StringIndex) {
+  require rig.reaches(setup, 0.0, 0)
+
+  spec note = setup.tuning.notes[string] + max(setup.frets[string], setup.capo)
+  claim rig.circuit is some(circuit)
+    and circuit.guitar.strings[string].is_tuned_to(F64(note), setup.pickup, rig.rate)
+
+  if rig.circuit is some(circuit) { slides.arrive_exactly(circuit.slides, setup, string) }
+}
+
 // Takes the player's latest controls, and whatever they've struck since the last call.
 pub fn Rig.follow(edit self, controls: Controls, strikes: [Strike]) {
   claim @is_on() == controls.is_on
@@ -198,6 +238,15 @@ pub fn Rig.follow(edit self, controls: Controls, strikes: [Strike]) {
     }
   }
 
+  // The strings are at most a twenty-fifth of a second from where they're told to be, and to be
+  // told the same again doesn't put that off.
+  claim if controls.is_on { @reaches(controls.setup, controls.bend, @rate / 25) }
+  claim every samples: Int {
+    if controls.is_on and old @reaches(controls.setup, controls.bend, samples) {
+      @reaches(controls.setup, controls.bend, samples)
+    }
+  }
+
   if not controls.is_on {
     @circuit = none
     return
@@ -205,11 +254,32 @@ pub fn Rig.follow(edit self, controls: Controls, strikes: [Strike]) {
 
   var circuit = @circuit.take() else Circuit(controls, @rate)
   before = copy circuit.guitar
+  prove every i in 0..string_count {
+    every k in 0..overtone_count { before.strings[i].overtones[k].energy() <= old @energy(i, k) }
+  }
+
   circuit.follow(controls)
   eased = eased_count(strikes)
   circuit.guitar.take_strikes(strikes[..eased])
   circuit.seams.add(before, circuit.guitar, @rate)
   circuit.guitar.take_strikes(strikes[eased..])
+  prove every i in 0..string_count {
+    strikes.any(strike => strike.excites(i))
+      or circuit.guitar.strings[i].is_no_louder_than(before.strings[i])
+  }
+
+  prove every i in 0..string_count {
+    strikes.any(strike => strike.excites(i)) or every k in 0..overtone_count {
+      circuit.guitar.strings[i].overtones[k].energy() <= old @energy(i, k)
+    }
+  }
+
+  prove every i in 0..string_count {
+    if controls.muted[i] {
+      every k in 0..overtone_count { circuit.guitar.strings[i].overtones[k].energy() == 0.0 }
+    }
+  }
+
   @circuit = circuit
 }
 
@@ -242,6 +312,15 @@ pub fn Rig.fill(edit self, edit block: [F32]) {
   claim if old @circuit is some(start) and @circuit is some(end) {
     every samples: Int {
       if start.seams.end_within(samples) { end.seams.end_within(samples - block.size / 2) }
+    }
+  }
+
+  // And so does what's left of any slide.
+  claim every setup: Setup {
+    every bend: Bend {
+      every samples: Int {
+        if old @reaches(setup, bend, samples) { @reaches(setup, bend, samples - block.size / 2) }
+      }
     }
   }
 
