@@ -106,13 +106,5 @@ pub proof fn arrive_exactly(slides: Slides, setup: Setup, string: StringIndex) {
 
   spec open = setup.tuning.notes[string]
   spec fret = setup.sounding_fret(string)
-  prove 38 <= open <= 64
-  prove slides.frets[string].now == F64(fret) and slides.bar.now == 0.0
-  prove F64(open) + F64(fret) == F64(open + fret) by {
-    cases open
-    cases fret
-  }
-
-  prove F64(open) + slides.frets[string].now == F64(open + fret)
-  prove F64(open + fret) + slides.bar.now == F64(open + fret)
+  prove F64(open) + F64(fret) == F64(open + fret)
 }
