@@ -116,6 +116,24 @@ test "with no gain, no work raises a level, and the strings end just where new o
   expect read_after(edit rig, controls, 100ms) == read_after(edit fresh, controls, 100ms)
 }
 
+test "a pluck with no gain only fades, however fast the bar, the frets and the capo are worked" {
+  var controls = at(0.8), rig = tapped(controls)
+  expect howl_after(edit rig, controls, 2s) == "A4 440"
+  controls.gain = 0.0
+  _ = read_after(edit rig, controls, 1s)
+  rig.follow(controls, [:pluck(2)])
+  var before = read_after(edit rig, controls, 0s)
+  for turn in 0..100 {
+    controls.work(:bend(if turn % 2 == 0 { -12.0 } else { 2.0 }))
+    controls.work(:fret(turn % 6, turn * 7 % 13))
+    controls.work(:capo(turn * 5 % 13))
+    after = read_after(edit rig, controls, 12ms)
+    expect after.howl() is none and after.strings[2].overtones[0].level > 0.0
+    for i, level in levels(after) { expect level <= levels(before)[i] }
+    before = after
+  }
+}
+
 test "the highest strings that there are still howl, under the ceiling, at any rate" {
   sample_rate = each(8000, 12000, 48000)
   highest = Controls { ..at(0.8), setup: Setup { capo: 12 }, bend: 2.0, gain: 11.0, volume: 100 }
