@@ -226,11 +226,12 @@ pub fn Rig.follow(edit self, controls: Controls, strikes: [Strike]) {
     }
   }
 
-  // Short of retuning, an open string that isn't struck rings on exactly as it was, whichever
-  // others are muted or let go.
+  // Short of a new tuning or pickup, a string that isn't muted or struck rings on exactly as it
+  // was, whichever others are muted or let go, and wherever the frets and the bar are sent.
   claim if old @circuit is some(before)
       and @circuit is some(after)
-      and controls.setup.only_slides_from(before.setup) {
+      and controls.setup.tuning == before.setup.tuning
+      and controls.setup.pickup == before.setup.pickup {
     every i in 0..string_count {
       controls.muted[i]
         or strikes.any(strike => strike.touches(i))

@@ -104,6 +104,7 @@ pub proof fn arrive_exactly(slides: Slides, setup: Setup, string: StringIndex) {
   spec note = setup.tuning.notes[string] + max(setup.frets[string], setup.capo)
   claim identical(slides.pitch(setup.tuning, string), F64(note))
 
+  // Small whole numbers add without rounding.
   spec open = setup.tuning.notes[string]
   spec fret = setup.sounding_fret(string)
   prove F64(open) + F64(fret) == F64(open + fret)
