@@ -12,12 +12,13 @@ Press **Switch on**, and a fan sways the guitar from one howl to the next.
 - **The tape on the floor** marks where a note should howl. Click a piece to go there and hold it.
 - **The strings** below show their shapes, and light up while they're feeding themselves. Each can
   be muted or plucked. There are four tunings and three pickups.
-- **The neck** has a column for each string and one for the capo. Press a fret to hold it, and the
-  string slides there. It sounds at the higher of its own fret and the capo's, so a fret behind the
-  capo waits until the capo leaves. **Open strings** lifts the six frets, and leaves the capo.
-- **The bar** bends all six strings, from 12 semitones down to 2 up. Drag it, or hold Z for down and
-  X for up. It springs back when it's let go, and it's dead while the sound is off. The tape is for
-  the bar at rest.
+- **The neck** has twelve frets for each string, and their numbers set the capo. Press a fret to hold
+  it, and the string slides there. It sounds at the higher of its own fret and the capo's, so a fret
+  behind the capo waits until the capo leaves. **Open strings** lifts the six frets, and leaves the
+  capo. From the keyboard, Tab goes from string to string and the arrows move along one.
+- **The bar** bends all six strings, from 12 semitones down to 2 up. Drag it along its scale, or hold
+  Z for down and X for up, or the arrows while it has the focus. It springs back when it's let go,
+  and it's dead while the sound is off. The tape is for the bar at rest.
 - **Both hands play** on a touch screen, so one can steer the guitar while the other damps it.
 - **Silence**, or Escape, stops everything. So does hiding the tab, or an interruption of the sound
   such as a phone call. The other keys are on the page.
@@ -41,7 +42,11 @@ https or localhost, and without it the page says so and shows the strings anyway
   1,059 marks at random settings, 3 settled on another note. So may a near tie under a high capo, as
   1 did of 868 trips between marks with the capo at each fret.
 - A finger can slide along a button and still press it. So a page that's zoomed in can't be panned
-  sideways by one finger from a button, other than a tape.
+  sideways by one finger from a button, other than a tape. A pinch can't start on the frets or the
+  bar, and nor can a scroll on the bar.
+- A slide takes a twenty-fifth of a second, in which the strings are retuned every 16 samples. A
+  string that's plucked as it's fretted is heard to slide too.
+- On a phone, the frets are below the strings, and are reached by scrolling down.
 
 ## The rules that it keeps
 
@@ -62,9 +67,9 @@ arriving at a piece of tape.
 **Each string can be muted independently, and a muted string feeds nothing back.**
 
 - Proved: a muted string is at rest, and stays so whatever strikes or shakes it. The amplifier is
-  given the sum of the open strings and nothing else, and adds its own hiss. The rig's mutes are the
-  ones that it was last sent, and changing them leaves each open string exactly as it was, unless
-  it's struck or retuned at the same time.
+  given the sum of the unmuted strings and nothing else, and adds its own hiss. The rig's mutes are the
+  ones that it was last sent, and changing them leaves each unmuted string exactly as it was,
+  unless it's struck, or given another tuning or pickup, at the same time.
 - Proved: the reading that the page draws from has a muted string as muted and motionless, and so
   never as feeding itself, even before the rig has heard of the mute.
 - Only tested: that each button and key mutes the right string, and that the page draws that reading.
@@ -95,6 +100,7 @@ starts afresh.
 A mute, a pickup, a tuning or a tape changes the strings at once, and the listener hears the old
 sound fade into the new over that same time. That fade is outside the loop, so it feeds nothing
 back. A tape's tap fades in with it, and the player's own taps and plucks keep their attack.
+Frets, the capo and the bar need no such fade, since they glide.
 
 - Proved: neither the amplifier nor the air is given any of that fading sound. It never has more
   than a twenty-fifth of a second left, which runs down with each sample, and after that the
@@ -105,20 +111,42 @@ back. A tape's tap fades in with it, and the player's own taps and plucks keep t
   gain's timing, the attack, and the notes and loudness of a few steady howls.
 
 **Frets, the capo and the bar change only pitch.** They give no overtone any energy, and a muted
-string stays still. A fretted string behaves as an open one tuned to that note would.
+string stays still.
+
+- Proved: to be sent them changes nothing in an unmuted string at that moment, and each step of a
+  slide leaves every overtone with just the energy that it had. The slide is part of `Rig.fill`, so
+  all that's proved above of growth, mutes and the ceiling holds in each of its samples.
+- Only tested: that a slide goes straight to its goal in small steps, that one fret isn't held up by
+  another or by the bar, and that a howl follows it.
 
 **With the bar at rest, each string is exactly at its tuning plus its fret or capo,** whatever came
-before. Frets and the capo stay through a mute, a change of tuning and Silence.
+before. It then behaves as an open string tuned to that note would.
+
+- Proved: a rig that's on has reached the frets, the capo and the bend that it was last sent within a
+  twenty-fifth of a second of sound, and to be sent them again doesn't put that off. With no bend,
+  each string's pitch is then exactly that note, and its overtones have the pitches, losses and
+  sensitivities of a new string at that note.
+- Only tested: the formula from a note to its hertz, that each control sets the right fret, that
+  frets and the capo stay through a mute, a change of tuning and Silence, and that the tape follows
+  them and not the bar.
 
 **The bar is sprung.** A cancelled touch, the window losing focus and Silence all let go of it, and
-it must then be taken afresh. The keys move it 12 semitones a second, unless a pointer holds it.
+it must then be taken afresh. The keys move it 12 semitones a second, unless a pointer holds it. A
+key that's still down when the pointer lifts takes over from there.
+
+- Proved, of the bar by itself: with nothing holding it, each frame brings it nearer to rest at 120
+  semitones a second, until it's exactly there. A frame doesn't move it while a pointer holds it, or
+  keys push both ways, and only the pointer that holds it can drag it.
+- Only tested: the keys' speed, that each of those events lets go of it, that it's dead while the
+  sound is off, and that the strings are in tune within a quarter of a second.
 
 **One press of a button acts once, whatever the other hand is doing, and a scroll presses nothing
 but Silence.** A finger acts as it lifts, if it's still on the button. Silence acts as it's touched.
 
-- Only tested, with touch emulated in Chromium: that a finger does what a click does on each button,
-  that the guitar stays held meanwhile, and that a finger presses nothing if it slides off, scrolls,
-  stops a scroll or lands on a disabled button.
+- Only tested, with touch emulated in Chromium: that a finger does what a click does on each button
+  and on a few of the frets, that several hold a chord, that the guitar stays held meanwhile, and
+  that a finger presses nothing if it slides off, scrolls, stops a scroll or lands on a disabled
+  button.
 
 ### Between the page and the rig
 
@@ -133,17 +161,18 @@ but Silence.** A finger acts as it lifts, if it's still on the button. Silence a
 "Feeding itself" means that an overtone is audible, is at least 30% as strong as the strongest, and
 has lately got back at least 85% of its losses, both by itself and together with all the overtones
 that share its note. One that's only kept going by a howl, or by another string that's dying away, is
-"ringing along". A strike that more than doubles an overtone's energy starts "lately" again, and
-it isn't judged for the next twentieth of a second.
+"ringing along". Which overtones share a note is judged with the bar at rest. A strike that more than
+doubles an overtone's energy starts "lately" again, and it isn't judged for the next twentieth of a
+second.
 
-- Proved: a reading of the rig has each overtone's real level, and has it as feeding itself exactly
-  when it meets that definition. The howl that's named is the loudest that's feeding itself, and
-  there's none only if no overtone is.
+- Proved: a reading of the rig has each overtone's real level and pitch, and has it as feeding
+  itself exactly when it meets that definition. The howl that's named is the loudest that's feeding
+  itself, and there's none only if no overtone is.
 - Only tested: that "lately" is a tenth of a second, for an overtone and for its note, that the wait
   after a strike is a twentieth, and that no strike lights a string when the gain is clearly too low
   to howl. So are the other labels, the notes' names and all that's drawn. The tape is a forecast
   from the loop's gain, which tests compare with the real rig for every tuning and pickup, though
-  only at a few angles and gains.
+  only at a few angles, gains, chords and capos.
 
 ### Where the checks stop
 
@@ -162,16 +191,19 @@ It's all in site/src.
 
 | Part | Files |
 |-|-|
-| The loop, with the claims | overtone, guitar_string, guitar, amp, air, body, speakers, and rig, which joins them |
+| The loop, with the claims | overtone, guitar_string, guitar, slides, amp, air, body, speakers, and rig, which joins them |
 | Keeping clicks out | fade, seams |
-| Other plain rules | pitch, setup, hanging, reading, sweet_spots, scene, waves |
+| Other plain rules | pitch, setup, hanging, bar, reading, sweet_spots, scene, waves |
 | State and input | session, player (the audio thread), output (the fader), hands (the picture), fingers (the buttons), keys |
-| Views | app, stage, room_picture, guitar_picture, tape, board, panel |
+| Views | app, stage, room_picture, guitar_picture, tape, whammy, board, neck, panel |
 
-The physics is bent in three places. The strap swings slower than a real one, and the strings lose
-their energy faster, so that one overtone has time to give way to the next. And it's the guitar's
-body that levels a howl off, more than the amplifier, so that the swell can be heard.
+The physics is bent in four places. The strap swings slower than a real one, and the strings lose
+their energy faster, so that one overtone has time to give way to the next. It's the guitar's
+body that levels a howl off, more than the amplifier, so that the swell can be heard. And a
+pickup hears a fretted string as it would an open one, though a real one would be further along it.
 
 It uses Stet's look, icons and widgets/shortcuts. It leaves out widgets/dialog, because a modal guide
 would block the Silence button, and widgets/tooltips, because every control has its label showing.
 The six strings are a row of controls each and not a table of data, so there's no extra/data_table.
+The frets are the browser's own radio buttons, which have their arrow keys without widgets/list_keys.
+The bar isn't widgets/range_slider, which has two thumbs and stays where it's put.
