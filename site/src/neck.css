@@ -9,6 +9,9 @@
   border-radius: 0.75rem;
   background: var(--panel);
   user-select: none;
+
+  /* The room is redrawn in every frame, and this spares the browser the frets when it is. */
+  contain: content;
 }
 
 header {
@@ -67,7 +70,6 @@ b {
 .place input {
   position: absolute;
   inset: 0;
-  z-index: 1;
   width: 100%;
   height: 100%;
   margin: 0;
@@ -94,9 +96,9 @@ b {
 :checked + i {
   width: 1.15rem;
   height: 1.15rem;
-  border: 2px solid oklch(80% 0.13 var(--hue));
+  border: 2px solid #ffd28f;
   border-radius: 50%;
-  background: oklch(80% 0.13 var(--hue));
+  background: #ffd28f;
 }
 
 :is(.is-nut, .is-behind-capo) :checked + i {

@@ -22,7 +22,6 @@ view StringFrets(string: StringIndex) {
     role="radiogroup"
     aria-label="String {string + 1}"
     style.--gauge="{1.0 + 0.3 * F64(string)}px"
-    style.--hue={session.string_notes[string].hue()}
   >
     <b aria-hidden="true">{session.string_notes[string].name()}</b>
     for fret in 0..=last_fret {
