@@ -12,6 +12,10 @@ Press **Switch on**, and a fan sways the guitar from one howl to the next.
 - **The tape on the floor** marks where a note should howl. Click a piece to go there and hold it.
 - **The strings** below show their shapes, and light up while they're feeding themselves. Each can
   be muted or plucked. There are four tunings and three pickups.
+- **Strum** by pressing on one of those strings and dragging up or down across the others, with a
+  mouse or a finger. The Strum button, or R, plucks from string 6 to string 1, 60 ms apart, and
+  starts over if it's pressed again. Both pass over muted strings, and neither begins while the sound
+  is off.
 - **The neck** has twelve frets for each string, and their numbers set the capo. Press a fret to hold
   it, and the string slides there. It sounds at the higher of its own fret and the capo's, so a fret
   behind the capo waits until the capo leaves. **Open strings** lifts the six frets, and leaves the
@@ -43,7 +47,8 @@ https or localhost, and without it the page says so and shows the strings anyway
   1 did of 868 trips between marks with the capo at each fret.
 - A finger can slide along a button and still press it. So a page that's zoomed in can't be panned
   sideways by one finger from a button, other than a tape. A pinch can't start on the frets or the
-  bar, and nor can a scroll on the bar.
+  bar, and nor can a scroll on the bar. While the sound is on, neither can start on a string, where
+  a finger strums. The rest of its row still scrolls.
 - A slide takes a twenty-fifth of a second, in which the strings are retuned every 16 samples. A
   string that's plucked as it's fretted is heard to slide too.
 - On a phone, the frets are below the strings, and are reached by scrolling down.
@@ -139,6 +144,15 @@ key that's still down when the pointer lifts takes over from there.
   keys push both ways, and only the pointer that holds it can drag it.
 - Only tested: the keys' speed, that each of those events lets go of it, that it's dead while the
   sound is off, and that the strings are in tune within a quarter of a second.
+
+**A strum is nothing but plucks,** and each sounds just as a click on that string would at that
+moment. It changes no fret or mute, nor the fan. Silence ends it, even if Switch on follows at once.
+
+**A strum plucks each unmuted string once for each time that it passes it, in order, and no other.**
+A pointer arrives at a string as it enters that string's row, however far it has strayed sideways.
+The string that was pressed sounds when the pointer first reaches another, and until then it's a plain
+press. To go beyond string 1 or 6 and come back passes that string again. Letting go plucks nothing
+more, and each finger makes its own strum.
 
 **One press of a button acts once, whatever the other hand is doing, and a scroll presses nothing
 but Silence.** A finger acts as it lifts, if it's still on the button. Silence acts as it's touched.
