@@ -78,6 +78,43 @@ test "the other controls strike nothing, and the tuning reaches the rig" {
   expect tab.texts(css(".lamp:first-child")) == ["D4", "A3", "G3", "D3", "A2", "D2"]
 }
 
+test "the bar strikes nothing, however it's taken, moved and let go" {
+  set_time_limit(120s)
+  tab = playing_aloud()
+  bar = "Whammy bar"
+  width = tab.bounding_box(bar).width
+
+  // The first is on the handle, and the second is elsewhere on the scale.
+  for start in [width * 12.5 / 15.0, width / 2.0] {
+    tab.point_at(bar, start, 15.0)
+    tab.pointer_down()
+    expect levels(tab) == one_tap
+    tab.point_at(bar, 0.0, 15.0)
+    expect levels(tab) == one_tap and shown(tab, bar) == "−12.0 semitones"
+    tab.pointer_up()
+    wait(200ms)
+    for is_cancelled in [false, true] {
+      tab.finger_down(bar, start, 15.0)
+      expect levels(tab) == one_tap
+      tab.finger_move(bar, width, 15.0)
+      expect levels(tab) == one_tap and shown(tab, bar) == "+2.0 semitones"
+      if is_cancelled { tab.cancel_touch() } else { tab.finger_up() }
+      wait(200ms)
+    }
+  }
+
+  for key in ["z", "x", "left", "right"] {
+    tab.focus(bar)
+    tab.key_down(key)
+    wait(100ms)
+    expect shown(tab, bar) != "0.0 semitones"
+    tab.key_up(key)
+    wait(100ms)
+  }
+
+  expect levels(tab) == one_tap
+}
+
 type Stop = button | escape | hiding
 
 fn stop(tab: BrowserTab, how: Stop) {

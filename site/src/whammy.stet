@@ -39,6 +39,9 @@ fn signed(semitones: F64, places: Int) -> Text {
 }
 
 pub view Whammy() {
+  // Nothing that's done to the bar taps the guitar or plucks a string.
+  claim never uses session.strike
+
   live shown = "{signed(session.bend, 1)} semitones"
 
   <div class="whammy" class.is-dead={not session.is_on}>
