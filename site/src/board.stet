@@ -36,7 +36,7 @@ view StringRow(index: StringIndex, string: StringReading) {
       class="plain wire"
       aria-label="Pluck string {index + 1}"
       disabled={@is_muted or not session.is_on}
-      on.click={session.strike(:pluck(index))}
+      on.click={session.pluck(index)}
     >
       <svg viewBox="0 -14 480 28" preserveAspectRatio="none" aria-hidden="true">
         <path class="blur" d={waves.blur(string, 480.0, 13.0)}/>

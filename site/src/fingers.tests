@@ -137,7 +137,7 @@ fn buttons() -> List<Text> {
   }
 
   for string in [1, 4, 5] { names.push("Mute string {string}") }
-  names.append(["Open G", "DADGAD", "E minor", "Standard", "Neck", "Bridge", "Middle"])
+  names.append(["Strum", "Open G", "DADGAD", "E minor", "Standard", "Neck", "Bridge", "Middle"])
   names.append(["String 3 at fret 7", "Capo at fret 2", "Open strings", "Capo off"])
   names + ["Keys", "Why does it howl?", "Silence", "Switch on", css(".mark:first-child")]
 }
@@ -151,7 +151,8 @@ fn press_them_all(hand: OtherHand, press: fn(BrowserTab, Str)) -> List<Text> {
   var shown = List<Text>()
   for button in buttons() {
     press(tab, button)
-    struck = if button == "Tap" or button.starts_with("Pluck") { levels(tab) } else { [] }
+    if button == "Strum" { wait(300ms) }
+    struck = if button is "Tap" | "Strum" or button.starts_with("Pluck") { levels(tab) } else { [] }
     wait(60ms)
     shown.push("{struck} {tab.screen().lines().filter(line => not line.contains("ms late"))}")
   }

@@ -4,11 +4,13 @@ import ./bar { Way }
 import ./pitch { StringIndex }
 import ./player
 import ./session
+import ./strumming
 
 type Action =
   | silence
   | switch_on
   | tap
+  | strum
   | swing
   | fan
   | slide(F64)
@@ -21,6 +23,7 @@ const commands: List<Command<Action>> = [
   Command { id: :silence, label: "Silence", keys: "escape" },
   Command { id: :switch_on, label: "Switch on", keys: "o" },
   Command { id: :tap, label: "Tap", keys: "t" },
+  Command { id: :strum, label: "Strum", keys: "r" },
   Command { id: :swing, label: "Swing", keys: "s" },
   Command { id: :fan, label: "Fan", keys: "f" },
   Command { id: :slide(-0.02), label: "Nearer", keys: "a" },
@@ -48,6 +51,7 @@ pub fn press(event: KeyEvent) {
     :silence => {}
     :switch_on => if not session.is_on { player.switch_on() }
     :tap => session.strike(:tap)
+    :strum => strumming.strum()
     :swing => session.shove()
     :fan => session.toggle_fan()
     :slide(meters) => session.slide_to(session.hanging.hook + meters)

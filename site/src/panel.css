@@ -27,8 +27,10 @@ section p {
 
 .actions button {
   flex: 1;
-  min-height: 2.5rem;
-  padding-inline: 0.4rem;
+  flex-direction: column;
+  gap: 0.1rem;
+  height: auto;
+  padding: 0.35rem 0.2rem 0.25rem;
 }
 
 .slider,

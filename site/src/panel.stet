@@ -5,6 +5,7 @@ import ./keys { Guide }
 import ./pitch { Tuning }
 import ./session
 import ./setup { Pickup }
+import ./strumming
 
 pub view Panel() {
   <div class="panel">
@@ -20,6 +21,10 @@ view GuitarControls() {
       <button disabled={not session.is_on} on.click={session.strike(:tap)}>
         <Icon name={icons.hand}/>
         "Tap"
+      </button>
+      <button disabled={not session.is_on} on.click={strumming.strum()}>
+        <Icon name={icons.guitar}/>
+        "Strum"
       </button>
       <button on.click={session.shove()}><Icon name={icons.move_horizontal}/> "Swing"</button>
       <button aria-pressed={session.hanging.is_fan_on} on.click={session.toggle_fan()}>

@@ -73,6 +73,11 @@ pub fn strike(strike: Strike) {
   if strike == :tap { @taps += 1 }
 }
 
+// A muted string's pluck isn't kept, or it might sound if the mute were lifted at once.
+pub fn pluck(string: StringIndex) {
+  if not @muted[string] { strike(:pluck(string)) }
+}
+
 pub data Orders { controls: Controls, strikes: List<Strike> }
 
 // Each strike is given out once.

@@ -53,15 +53,18 @@ pub fn playing_aloud() -> BrowserTab {
   tab
 }
 
+// What a lamp shows. Strings and their overtones are counted from 1 here.
+pub fn lamp_level(tab: BrowserTab, string: Int, overtone: Int) -> F64 {
+  lamp = css(".string:nth-child({string}) .lamp:nth-child({overtone})")
+  style = tab.attribute(lamp, "style") else ""
+  rest = style.cut_text("--level:").1 else panic("a lamp has a level")
+  rest.cut(';').0.trim().to_float() else panic("a level is a number")
+}
+
 // The level of each string's fundamental in hundredths, once the rig has had time to answer.
 pub fn levels(tab: BrowserTab) -> List<Int> {
   wait(60ms)
-  List.filled_by(6, i => {
-    style = tab.attribute(css(".string:nth-child({i + 1}) .lamp:first-child"), "style") else ""
-    rest = style.cut_text("--level:").1 else panic("a lamp has a level")
-    level = rest.cut(';').0.trim().to_float() else panic("a level is a number")
-    (level * 100.0).round().to_int_clamped()
-  })
+  List.filled_by(6, i => (lamp_level(tab, i + 1, 1) * 100.0).round().to_int_clamped())
 }
 
 pub const one_tap: List<Int> = List.filled(6, 16)
