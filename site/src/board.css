@@ -32,6 +32,12 @@ ol {
   font-weight: 400;
 }
 
+/* The hint runs on over the first lamps, since a second line would push the strings down. */
+@media (width >= 48rem) {
+  .board-head { white-space: nowrap; }
+  .lamps-head { text-align: center; }
+}
+
 .string {
   --tone: #9b9084;
   height: 2.1rem;
@@ -62,7 +68,11 @@ ol {
   min-height: 0;
   padding: 0;
   opacity: 1;
+  user-select: none;
 }
+
+/* A finger strums these, and doesn't scroll. */
+.is-live .wire { touch-action: none; }
 
 .wire svg {
   display: block;

@@ -3,13 +3,14 @@ import icons { Icon }
 import ./pitch { StringIndex }
 import ./reading { OvertoneReading, StringReading }
 import ./session
+import ./strumming
 import ./waves
 
 pub view Board() {
-  <section class="board" aria-label="Strings">
+  <section class="board" class.is-live={session.is_on} aria-label="Strings">
     <div class="board-head" aria-hidden="true">
       <span>"Mute"</span>
-      <span>"Strings " <small>"click one to pluck it"</small></span>
+      <span>"Strings " <small>"click to pluck, drag across to strum"</small></span>
       <span class="lamps-head">"Overtones"</span>
     </div>
     <ol>
@@ -36,7 +37,11 @@ view StringRow(index: StringIndex, string: StringReading) {
       class="plain wire"
       aria-label="Pluck string {index + 1}"
       disabled={@is_muted or not session.is_on}
-      on.click={session.pluck(index)}
+      on.click={strumming.click(index, event)}
+      on.pointerdown={strumming.press(index, event)}
+      on.pointermove={strumming.drag(index, event)}
+      on.pointerup={strumming.release(event)}
+      on.lostpointercapture={strumming.cancel(event)}
     >
       <svg viewBox="0 -14 480 28" preserveAspectRatio="none" aria-hidden="true">
         <path class="blur" d={waves.blur(string, 480.0, 13.0)}/>

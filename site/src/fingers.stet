@@ -8,8 +8,16 @@ const acts_at_once = ".silence"
 // A finger that moves less than this many pixels has stayed where it was.
 const slack = 10.0
 
-// `x` and `y` are where the finger landed on the screen.
-data Landing { button: HTMLElement, x: F64, y: F64 }
+// `x` and `y` are where the finger landed on the screen, and the others are the same in the window.
+// A finger that's been called off presses nothing.
+data Landing {
+  button: HTMLElement,
+  x: F64,
+  y: F64,
+  client_x: F64,
+  client_y: F64,
+  is_called_off: Bool = false,
+}
 
 // These are by the finger's identifier.
 var landings = Map<Int, Landing>()
@@ -29,7 +37,13 @@ pub fn begin(handle: EventHandle) {
 
   for finger in event.changed_touches {
     button = button_under(finger) else continue
-    @landings[finger.identifier] = Landing { button, x: finger.screen_x, y: finger.screen_y }
+    @landings[finger.identifier] = Landing {
+      button,
+      x: finger.screen_x,
+      y: finger.screen_y,
+      client_x: finger.client_x,
+      client_y: finger.client_y,
+    }
   }
 }
 
@@ -37,6 +51,14 @@ pub fn begin(handle: EventHandle) {
 pub fn give_up() {
   @landings.clear()
   @has_scrolled = true
+}
+
+// The finger that landed at this point of the window is strumming. A pointer's id isn't a touch's,
+// so that's all there is to know it by.
+pub fn call_off(x: F64, y: F64) {
+  for _, edit landing in @landings {
+    if (landing.client_x - x).hypot(landing.client_y - y) < slack { landing.is_called_off = true }
+  }
 }
 
 pub fn end(handle: EventHandle) {
@@ -53,6 +75,8 @@ pub fn end(handle: EventHandle) {
 }
 
 fn is_press(landing: Landing, lifted: Touch) -> Bool {
+  if landing.is_called_off { return false }
+
   // A finger that joins a scroll stays on its button, since the page moves along with it.
   has_moved = (lifted.screen_x - landing.x).hypot(lifted.screen_y - landing.y) >= slack
   landing.button.is_same_node(button_under(lifted)) and not (@has_scrolled and has_moved)

@@ -84,6 +84,11 @@ pub view Guide() {
         <b>"Click a fret"</b> " to hold a string there, or its number for the capo. The higher one "
         "sounds, and Open strings lifts the frets."
       </li>
+      <li>
+        <b>"Drag across the strings"</b>
+        " under the room to strum them, or press Strum or R. Muted "
+        "ones stay silent."
+      </li>
       <li><b>"Drag the bar"</b> " to bend every string, or hold Z or X. It springs back."</li>
     </ul>
     <details>

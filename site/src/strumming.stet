@@ -1,6 +1,8 @@
-// Strumming the strings from the button.
-import ./pitch { string_count }
+// Strumming the strings, from the button or by hand.
+import ./fingers
+import ./pitch { StringIndex, string_count }
 import ./session
+import ./stroke { Row, Stroke }
 
 const gap = 60ms
 
@@ -14,5 +16,62 @@ pub action strum() {
     if turn > 0 { await sleep(start + gap * turn - Clock.monotonic()) }
     if session.silences != silences { return }
     session.pluck(string_count - 1 - turn)
+  }
+}
+
+// A pointer that's down on the strings. `x` and `y` are where it landed in the window.
+data Pick { stroke: Stroke, x: F64, y: F64, silences: Int }
+
+// These are by the pointer's id.
+var picks = Map<Int, Pick>()
+
+// A string follows the mouse, so it's clicked however the drag ended. This is set if that click
+// isn't a plain press.
+var is_click_spent = false
+
+// In these, the event has to be that string's own, since its box gives the rows.
+fn row_of(string: StringIndex, event: PointerEvent) -> Row {
+  (F64(string) + event.y / event.height).floor().to_int_clamped(-1, string_count)
+}
+
+pub fn press(string: StringIndex, event: PointerEvent) {
+  if event.button != 0 or not session.is_on { return }
+
+  // A browser may give a string a press that's just over its edge.
+  stroke = Stroke(row_of(string, event).clamp(0, string_count - 1))
+  @picks[event.id] = Pick {
+    stroke,
+    x: event.client_x,
+    y: event.client_y,
+    silences: session.silences,
+  }
+}
+
+pub fn drag(string: StringIndex, event: PointerEvent) {
+  edit pick = @picks.get(event.id) else return
+  if pick.silences != session.silences { return }
+  was_strum = pick.stroke.is_strum
+  for passed in pick.stroke.move_to(row_of(string, event)) { session.pluck(passed) }
+  if event.touch and pick.stroke.is_strum and not was_strum { fingers.call_off(pick.x, pick.y) }
+}
+
+pub fn release(event: PointerEvent) {
+  is_on_string = -1.0 <= event.x <= event.width + 1.0 and -1.0 <= event.y <= event.height + 1.0
+  is_press = @picks.swap_remove(event.id)?.stroke.is_strum == false and is_on_string
+  @is_click_spent = not is_press and not event.touch
+}
+
+pub fn cancel(event: PointerEvent) { _ = @picks.swap_remove(event.id) }
+
+// A key's click has no count, and nor has the one that fingers.stet makes.
+pub fn click(string: StringIndex, event: PointerEvent) {
+  if event.click_count == 0 or not @is_click_spent { session.pluck(string) }
+}
+
+// A button that's let go in another window is never reported.
+task let_go_on_blur {
+  loop {
+    await Window.wait_for(["blur"])
+    @picks.clear()
   }
 }

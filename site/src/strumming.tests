@@ -189,10 +189,219 @@ test "R strums under a held Z, and the bar by itself stirs nothing" with Audio =
   expect activities(tab) == all_still
 }
 
+fn Tally.latest(edit self) -> List<Int> {
+  wait(40ms)
+  @news()
+}
+
+// A step can't aim at a disabled button, so these aim at a string's row. That has its mute at
+// x = 40, its button from 82 to at least 210, and the string itself at y = 17.
+fn row(string: Int) -> Text { css(".string:nth-child({string})") }
+
+type Pointer = mouse | finger
+
+fn Pointer.down(self, tab: BrowserTab, string: Int) {
+  if self == :finger { return tab.finger_down(row(string), 150.0, 17.0, finger: 2) }
+  @move(tab, string)
+  tab.pointer_down()
+}
+
+fn Pointer.move(self, tab: BrowserTab, string: Int, x: F64 = 150.0, y: F64 = 17.0) {
+  match self {
+    :mouse => tab.point_at(row(string), x, y)
+    :finger => tab.finger_move(row(string), x, y, finger: 2)
+  }
+}
+
+fn Pointer.up(self, tab: BrowserTab) {
+  if self == :finger { tab.finger_up(finger: 2) } else { tab.pointer_up() }
+}
+
+test "a slow drag from string 5 to 2 and back to 4 plucks each as it arrives" {
+  set_time_limit(120s)
+  pointer = each(Pointer.mouse, :finger)
+  tab = playing_aloud()
+  var tally = Tally { tab }
+  pointer.down(tab, 5)
+  pointer.move(tab, 5, x: 200.0, y: 2.0)
+  expect tally.latest() == []
+  pointer.move(tab, 4, y: 31.0)
+  expect tally.latest() == [5, 4]
+  for string in [3, 2, 3, 4] {
+    pointer.move(tab, string)
+    expect tally.latest() == [string]
+    pointer.move(tab, string, x: 100.0, y: 3.0)
+    expect tally.latest() == []
+  }
+
+  pointer.up(tab)
+  expect tally.latest() == [] and tally.counts == [0, 1, 2, 2, 1, 0]
+}
+
+test "one move from a muted string plucks all that aren't muted, and letting go ends it" {
+  set_time_limit(120s)
+  pointer = each(Pointer.mouse, :finger)
+  tab = playing_aloud()
+  var tally = Tally { tab }
+  for key in ["6", "3"] { tab.press(key) }
+  pointer.down(tab, 6)
+  pointer.move(tab, 1)
+  expect tally.latest() == [5, 4, 2, 1]
+  pointer.up(tab)
+  for string in 1..=6 { Pointer.mouse.move(tab, string) }
+  expect tally.latest() == [] and tab.count(css(".mute[aria-pressed=true]")) == 2
+}
+
+test "a strum that ends where it began adds no pluck, and the next press of any kind counts once" {
+  set_time_limit(120s)
+  pointer = each(Pointer.mouse, :finger)
+  tab = playing_aloud()
+  var tally = Tally { tab }
+  pointer.down(tab, 3)
+  for string in [4, 3] { pointer.move(tab, string) }
+  pointer.up(tab)
+  expect tally.latest() == [4, 3, 3]
+  tab.press_in("Pluck string 3", "enter")
+  expect tally.latest() == [3]
+  tab.tap("Pluck string 3")
+  expect tally.latest() == [3]
+  tab.click("Pluck string 3")
+  expect tally.latest() == [3]
+}
+
+test "a press that reaches no other string plucks as it's let go, if it's still on its own" {
+  set_time_limit(120s)
+  pointer = each(Pointer.mouse, :finger)
+  tab = playing_aloud()
+  var tally = Tally { tab }
+  for (x, y) in [(40.0, 17.0), (500.0, 17.0), (150.0, -40.0)] {
+    pointer.down(tab, 1)
+    pointer.move(tab, 1, x: x, y: y)
+    pointer.up(tab)
+  }
+
+  pointer.down(tab, 1)
+  pointer.move(tab, 1, y: -40.0)
+  pointer.move(tab, 1, x: 200.0)
+  expect tally.latest() == []
+  pointer.up(tab)
+  expect tally.latest() == [1]
+}
+
+test "a strum can swing beyond the strings and stray over the mutes, and it works nothing else" {
+  set_time_limit(120s)
+  pointer = each(Pointer.mouse, :finger)
+  tab = playing_aloud()
+  var tally = Tally { tab }
+  tab.click("String 2 at fret 1")
+  pointer.down(tab, 2)
+  pointer.move(tab, 1, y: -60.0)  // This is on the bar.
+  expect tally.latest() == [2, 1] and shown(tab, "Whammy bar") == "0.0 semitones"
+  pointer.move(tab, 6, y: 45.0)
+  expect tally.latest() == [6, 5, 4, 3, 2, 1]
+  pointer.move(tab, 5, x: 40.0)
+  pointer.up(tab)
+  expect tally.latest() == [6, 5] and tab.count(css(".mute[aria-pressed=true]")) == 0
+  expect string_notes(tab) == "E4 C4 G3 D3 A2 E2" and tab.attribute("Fan", "aria-pressed") == "true"
+}
+
+test "a strum goes on when the string that it began on is muted" {
+  pointer = each(Pointer.mouse, :finger)
+  tab = playing_aloud()
+  var tally = Tally { tab }
+  pointer.down(tab, 4)
+  tab.press("4")
+  for string in [3, 5] { pointer.move(tab, string) }
+  expect tally.latest() == [5, 3]
+}
+
+test "a pointer that's held through a silence, or pressed during one, has to be pressed anew" {
+  set_time_limit(120s)
+  pointer = each(Pointer.mouse, :finger)
+  tab = playing_aloud()
+  pointer.down(tab, 4)
+  pointer.move(tab, 3)
+  for key in ["escape", "o"] { tab.press(key) }
+  for string in [1, 4] { pointer.move(tab, string) }
+  pointer.up(tab)
+  wait(100ms)
+  expect levels(tab) == one_tap
+
+  tab.press("escape")
+  pointer.down(tab, 4)
+  tab.press("o")
+  pointer.move(tab, 2)
+  pointer.up(tab)
+  wait(100ms)
+  expect levels(tab) == one_tap
+}
+
+test "two fingers each make their own strum, and a third's press on the same string still counts" {
+  set_time_limit(120s)
+  tab = playing_aloud()
+  var tally = Tally { tab }
+  tab.finger_down(row(6), 100.0, 17.0, finger: 1)
+  tab.finger_down(row(1), 150.0, 17.0, finger: 2)
+  tab.finger_down(row(6), 200.0, 17.0, finger: 3)
+  tab.finger_move(row(5), 100.0, 17.0, finger: 1)
+  tab.finger_move(row(2), 150.0, 17.0, finger: 2)
+  expect tally.latest() == [6, 5, 2, 1]
+  tab.finger_up(finger: 2)
+  tab.finger_move(row(6), 100.0, 17.0, finger: 1)
+  tab.finger_up(finger: 1)
+  expect tally.latest() == [6]
+  tab.finger_up(finger: 3)
+  expect tally.latest() == [6]
+}
+
+test "on a tablet, both kinds work while the other hand keeps the guitar or the bar" {
+  set_time_limit(120s)
+  tab = playing_aloud()
+  tab.resize(768, 1024)
+  var tally = Tally { tab }
+  top = tab.bounding_box(row(1)).y
+  half_way = tab.bounding_box("Whammy bar").width / 2.0
+  (held, x, y, readout, expected) = each(
+    (css(".stage > svg"), 558.0, 292.0, ".ruler", "0.9"),
+    ("Whammy bar", half_way + 70.0, 15.0, ".bend", "−5.0"),
+  )
+  tab.finger_down(held, x, y)
+  if each(true, false) { tab.finger_move(held, x + 70.0, y) }
+  Pointer.finger.down(tab, 6)
+  Pointer.finger.move(tab, 1)
+  Pointer.finger.up(tab)
+  expect tally.latest() == [6, 5, 4, 3, 2, 1] and tab.bounding_box(row(1)).y == top
+  tab.finger_down("Strum", 15.0, 12.0, finger: 2)
+  tab.finger_up(finger: 2)
+  expect tally.turns(6) == [[6], [5], [4], [3], [2], [1]]
+  tab.finger_move(held, x - 70.0, y)
+  wait(200ms)
+  expect tab.texts(css(readout))[0].first_bytes(expected.size) == expected
+}
+
+test "on a phone a finger on a string strums, and only scrolls while the sound is off" {
+  set_time_limit(120s)
+  tab = playing_aloud()
+  tab.resize(390, 640)
+  var tally = Tally { tab }
+  top = tab.bounding_box(row(1)).y
+  Pointer.finger.down(tab, 3)
+  Pointer.finger.move(tab, 1)
+  tab.cancel_touch()
+  expect tally.latest() == [3, 2, 1] and tab.bounding_box(row(1)).y == top
+  tab.press("escape")
+  Pointer.finger.down(tab, 3)
+  Pointer.finger.move(tab, 1)
+  expect tab.bounding_box(row(1)).y < top - 30.0
+}
+
 test "nothing strums on a page that has never been switched on" {
   tab = open_tab("/")
   expect tab.is_disabled("Strum")
   tab.press("r")
+  Pointer.mouse.down(tab, 6)
+  Pointer.mouse.move(tab, 1)
+  Pointer.mouse.up(tab)
   wait(100ms)
   expect levels(tab) == List.filled(6, 0) and tab.is_visible("Switch on")
   tab.click("Switch on")
