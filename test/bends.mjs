@@ -2,7 +2,9 @@
 // Works the built page's frets, capo and bar, and listens for their pitches, clicks and the ceiling.
 import assert from "node:assert/strict";
 import { setTimeout as sleep } from "node:timers/promises";
-import { eventually, isHowling, listenForClicks, press, slide, withSound } from "./support/listening.mjs";
+import {
+  eventually, isHowling, listenForClicks, loseFocus, press, regainFocus, slide, withSound,
+} from "./support/listening.mjs";
 
 // These run in the page. This one times the howl's cycles, which is finer than its spectrum.
 function exactHertz() {
@@ -18,16 +20,6 @@ function exactHertz() {
 function placeOnBar(semitones) {
   const { x, y, width, height } = document.querySelector("[role=slider]").getBoundingClientRect();
   return { x: x + (width * (semitones + 12.5)) / 15, y: y + height / 2 };
-}
-
-// A frame that takes the focus blurs the window for real, and leaves the tab showing.
-function loseFocus() {
-  document.body.appendChild(document.createElement("iframe")).contentWindow.focus();
-}
-
-function regainFocus() {
-  document.querySelector("iframe").remove();
-  window.focus();
 }
 
 await withSound(async ({ run, send, hears }) => {

@@ -71,6 +71,16 @@ export function slide(label, value) {
   slider.dispatchEvent(new Event("input", { bubbles: true }));
 }
 
+// A frame that takes the focus blurs the window for real, and leaves the tab showing.
+export function loseFocus() {
+  document.body.appendChild(document.createElement("iframe")).contentWindow.focus();
+}
+
+export function regainFocus() {
+  document.querySelector("iframe").remove();
+  window.focus();
+}
+
 export async function eventually(what, check) {
   const deadline = Date.now() + 20_000;
   while (!(await check())) {
