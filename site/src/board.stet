@@ -7,6 +7,9 @@ import ./strumming
 import ./waves
 
 pub view Board() {
+  // A click and a strum sound a string in the same way, and in no other.
+  claim never uses session.strike except [session.pluck]
+
   <section class="board" class.is-live={session.is_on} aria-label="Strings">
     <div class="board-head" aria-hidden="true">
       <span>"Mute"</span>

@@ -75,6 +75,9 @@ pub fn strike(strike: Strike) {
 
 // A muted string's pluck isn't kept, or it might sound if the mute were lifted at once.
 pub fn pluck(string: StringIndex) {
+  claim before strike(struck) { struck == :pluck(string) }
+  claim strike.calls.size == if old @muted[string] { 0 } else { 1 }
+
   if not @muted[string] { strike(:pluck(string)) }
 }
 

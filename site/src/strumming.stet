@@ -9,6 +9,9 @@ const gap = 60ms
 pub action strum() {
   restart if running
 
+  claim never uses session.strike except [session.pluck]
+  claim before session.pluck(string) { string == 5 - session.pluck.calls.size }
+
   if not session.is_on { return }
   (silences, start) = (session.silences, Clock.monotonic())
   for turn in 0..string_count {
@@ -48,6 +51,13 @@ pub fn press(string: StringIndex, event: PointerEvent) {
 }
 
 pub fn drag(string: StringIndex, event: PointerEvent) {
+  // It plucks just the strings that the stroke passed, in that order.
+  claim before session.pluck(plucked) {
+    last Stroke.move_to returned passed and passed.get(session.pluck.calls.size) == plucked
+  }
+
+  claim every Stroke.move_to(_, _) returned passed { session.pluck.calls.size == passed.size }
+
   edit pick = @picks.get(event.id) else return
   if pick.silences != session.silences { return }
   was_strum = pick.stroke.is_strum
