@@ -58,16 +58,35 @@ await withPage(chromium, process.env.SITE, eavesdrop, async (_, send) => {
   };
 
   // On a busy machine the page may have stopped before the finger lands, so this tries again.
-  await eventually("a finger stops the page coasting, and presses nothing", async () => {
-    await look(() => scrollTo(0, 1000));
-    await touch("touchStart", { x: 200, y: 600 });
-    for (let y = 550; y >= 200; y -= 50) await Promise.all([touch("touchMove", { x: 200, y }), sleep(10)]);
-    await touch("touchEnd");
-    await sleep(100);
-    const isChanged = await changesTheMute();
-    if (!(await look(() => wasCoasting))) return false;
-    assert(!isChanged, "stopping a scroll pressed a button");
-    return true;
+  const onlyStopsTheScroll = async (what, presses) => {
+    await eventually(`a finger on ${what} stops the page coasting, and presses nothing`, async () => {
+      await look(() => scrollTo(0, 1000));
+      await touch("touchStart", { x: 300, y: 600 });
+      for (let y = 550; y >= 200; y -= 50) await Promise.all([touch("touchMove", { x: 300, y }), sleep(10)]);
+      await touch("touchEnd");
+      await sleep(100);
+      const isPressed = await presses();
+      if (!(await look(() => wasCoasting))) return false;
+      assert(!isPressed, `stopping a scroll pressed ${what}`);
+      return true;
+    });
+    assert(await presses(), `the next touch didn't press ${what}`);
+  };
+  await onlyStopsTheScroll("a mute", changesTheMute);
+
+  // A string is different, since no scroll can start on it.
+  await look(() => {
+    const string = document.querySelector(".string:nth-child(5) .wire");
+    string.style.cssText = document.querySelector(".string:last-child .mute").style.cssText;
+    string.addEventListener("click", () => (window.wasClicked = true));
   });
-  assert(await changesTheMute(), "the next touch didn't press it");
+  const onTheString = { x: (await middleOf(".string .wire")).x, y: 500 };
+  await onlyStopsTheScroll("a string", async () => {
+    await look(() => (window.wasClicked = false));
+    await touch("touchStart", onTheString);
+    await sleep(60);
+    await touch("touchEnd");
+    await sleep(300);
+    return look(() => wasClicked);
+  });
 });

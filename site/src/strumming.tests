@@ -395,6 +395,19 @@ test "on a phone a finger on a string strums, and only scrolls while the sound i
   expect tab.bounding_box(row(1)).y < top - 30.0
 }
 
+test "a finger that joins a scroll on a string neither strums nor plucks" {
+  set_time_limit(120s)
+  tab = playing_aloud()
+  tab.resize(390, 640)
+  tab.finger_down("Mute string 1", 15.0, 12.0)
+  tab.finger_move("Mute string 1", 15.0, -30.0)
+  top = tab.bounding_box(row(1)).y
+  Pointer.finger.down(tab, 4)
+  Pointer.finger.move(tab, 2)
+  Pointer.finger.up(tab)
+  expect tab.bounding_box(row(1)).y < top - 10.0 and levels(tab) == one_tap
+}
+
 test "nothing strums on a page that has never been switched on" {
   tab = open_tab("/")
   expect tab.is_disabled("Strum")
