@@ -67,7 +67,8 @@ arriving at a piece of tape.
   which it may meet the frets. Its loss is never negative.
 - Only tested: that the formulas for the gain and the loss give the rates that physics expects, that
   the air delays and weakens the sound as the distance says, that a strike does move its strings,
-  and that no other control on the page sends a strike.
+  and that no other control on the page sends a strike. The compiler also checks that the handlers
+  on the bar's scale never ask the session for one.
 
 **Each string can be muted independently, and a muted string feeds nothing back.**
 
@@ -148,11 +149,23 @@ key that's still down when the pointer lifts takes over from there.
 **A strum is nothing but plucks,** and each sounds just as a click on that string would at that
 moment. It changes no fret or mute, nor the fan. Silence ends it, even if Switch on follows at once.
 
+- Proved: `session.pluck` asks for one pluck of its own string, or for nothing if that's muted. The
+  compiler checks that a click on a string and both kinds of strum ask for no strike in any other way.
+- Only tested: that a strum leaves the overtones as six clicks do, that it works no other control,
+  that it can't begin with the sound off, and that Silence ends it.
+
 **A strum plucks each unmuted string once for each time that it passes it, in order, and no other.**
 A pointer arrives at a string as it enters that string's row, however far it has strayed sideways.
 The string that was pressed sounds when the pointer first reaches another, and until then it's a plain
 press. To go beyond string 1 or 6 and come back passes that string again. Letting go plucks nothing
-more, and each finger makes its own strum.
+more, and each finger makes its own strum. A cancelled touch or the window losing focus lets go too.
+
+- Proved: given the row that a pointer has moved to, its stroke asks to pluck just the strings that it
+  arrived at, once each and in order, with the pressed one first as the strum begins. A run of the
+  button's strum asks for string 6 first, and after that only ever for the next string along.
+- Only tested: finding the row from the pointer, that each move reaches the right stroke, and that
+  letting go adds no pluck. So are the button's timing, that it gets as far as string 1, that a second
+  press stops the first, and that both kinds work while the other hand is busy.
 
 **One press of a button acts once, whatever the other hand is doing, and a scroll presses nothing
 but Silence.** A finger acts as it lifts, if it's still on the button. Silence acts as it's touched.
@@ -196,8 +209,9 @@ plays the rig at random to look for one. The proofs about the page's own tasks r
 experimental model of a page.
 
 A page test's clock doesn't drive the audio thread. So most of them run the rig without sound, and
-those in player.tests and fingers.tests send orders to an audible rig that never moves on. The
-scripts in test/ measure what the built page really plays. Nobody has yet judged it by ear.
+those in player.tests and fingers.tests, and most in strumming.tests, send orders to an audible rig
+that never moves on. The scripts in test/ measure what the built page really plays. Nobody has yet
+judged it by ear.
 
 ## The code
 
@@ -207,8 +221,8 @@ It's all in site/src.
 |-|-|
 | The loop, with the claims | overtone, guitar_string, guitar, slides, amp, air, body, speakers, and rig, which joins them |
 | Keeping clicks out | fade, seams |
-| Other plain rules | pitch, setup, hanging, bar, reading, sweet_spots, scene, waves |
-| State and input | session, player (the audio thread), output (the fader), hands (the picture), fingers (the buttons), keys |
+| Other plain rules | pitch, setup, hanging, bar, stroke, reading, sweet_spots, scene, waves |
+| State and input | session, player (the audio thread), output (the fader), hands (the picture), fingers (the buttons), strumming, keys |
 | Views | app, stage, room_picture, guitar_picture, tape, whammy, board, neck, panel |
 
 The physics is bent in four places. The strap swings slower than a real one, and the strings lose
@@ -221,3 +235,4 @@ would block the Silence button, and widgets/tooltips, because every control has 
 The six strings are a row of controls each and not a table of data, so there's no extra/data_table.
 The frets are the browser's own radio buttons, which have their arrow keys without widgets/list_keys.
 The bar isn't widgets/range_slider, which has two thumbs and stays where it's put.
+A strum doesn't use extra/gestures, which joins several fingers into one pan or pinch.
