@@ -62,8 +62,14 @@ await withPage(chromium, process.env.SITE, eavesdrop, async (_, send) => {
     await eventually(`a finger on ${what} stops the page coasting, and presses nothing`, async () => {
       await look(() => scrollTo(0, 1000));
       await touch("touchStart", { x: 300, y: 600 });
-      for (let y = 550; y >= 200; y -= 50) await Promise.all([touch("touchMove", { x: 300, y }), sleep(10)]);
-      await touch("touchEnd");
+
+      // To wait for each move's reply would make it too slow for a flick, on a busy machine.
+      const moves = [];
+      for (let y = 550; y >= 200; y -= 50) {
+        await sleep(10);
+        moves.push(touch("touchMove", { x: 300, y }));
+      }
+      await Promise.all([...moves, touch("touchEnd")]);
       await sleep(100);
       const isPressed = await presses();
       if (!(await look(() => wasCoasting))) return false;
