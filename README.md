@@ -55,102 +55,103 @@ https or localhost, and without it the page says so and shows the strings anyway
 
 ## The rules that it keeps
 
+Each rule says which part of it is proved, and which is only tested. The proofs are mostly about
+the *rig*, which is the simulated guitar, amplifier and room. A *strike* is a tap on the body, a
+pluck, or the hand that stops the strings for a tape.
+
+Three gaps are shared by all of the rules, and are only tested:
+
+- **The controls.** That each button, key and slider asks for the right thing and nothing else, and
+  that this reaches the rig once and promptly. It's proved only that the rig is sent nothing but what
+  the page has recorded, or an order to switch off.
+- **The physics.** That the formulas are true to life: each tuning's notes, the pitch at which a
+  string really vibrates, how fast an overtone gains and loses, and how the air delays and weakens the
+  sound. Also that a strike moves its strings, and that the guitar howls at all.
+- **The picture.** All that's drawn, and the notes' names.
+
 **An overtone grows only when the returning sound reinforces it by more than it loses.** The one
 exception is being struck: by a tap, by a pluck, or by the tap that comes with switching on or with
 arriving at a piece of tape.
 
-- Proved, of the two calls that drive the rig. In each sample that `Rig.fill` makes, every overtone
-  of every string gains no more energy than the sound gave it, less what it lost, give or take 1e-11
-  for rounding. A howl's energy is near 1. With nothing coming back it can't grow at all. In
-  `Rig.follow`, whatever the controls do, only a string that's tapped or plucked gains any energy.
-- Proved, of an overtone by itself: it gains no less than that either, up to an energy of 36, beyond
-  which it may meet the frets. Its loss is never negative.
-- Only tested: that the formulas for the gain and the loss give the rates that physics expects, that
-  the air delays and weakens the sound as the distance says, that a strike does move its strings,
-  and that no other control on the page sends a strike. The compiler also checks that the handlers
-  on the bar's scale never ask the session for one.
+- Proved: in each sample, every overtone gains no more energy than the sound gave it, less what it
+  lost, give or take rounding. With nothing coming back it can't grow at all. Whatever the controls
+  do, they add energy only to a string that's tapped or plucked.
+- Proved, of an overtone by itself: its loss is never negative. It gains no less than that amount
+  either, until it swings about six times as wide as in a usual howl, where it may meet the frets.
+- The compiler checks that no code gets round these proofs to strike or shake a string, and that a
+  pointer on the bar never asks for a strike.
 
 **Each string can be muted independently, and a muted string feeds nothing back.**
 
 - Proved: a muted string is at rest, and stays so whatever strikes or shakes it. The amplifier is
-  given the sum of the unmuted strings and nothing else, and adds its own hiss. The rig's mutes are the
-  ones that it was last sent, and changing them leaves each unmuted string exactly as it was,
-  unless it's struck, or given another tuning or pickup, at the same time.
-- Proved: the reading that the page draws from has a muted string as muted and motionless, and so
-  never as feeding itself, even before the rig has heard of the mute.
-- Only tested: that each button and key mutes the right string, and that the page draws that reading.
+  given just the unmuted strings, and adds its own hiss. The rig's mutes are the ones that it was last
+  sent, and muting one string leaves the others exactly as they were.
+- Proved: the page is told to show a muted string as muted and motionless, and never as feeding
+  itself, even before the rig has heard of the mute.
 
-**Output is always limited.**
+**Output is always limited.** How loud that is in the room still depends on the device's own volume.
 
 - Proved: every sample that the rig makes is between -0.5 and 0.5, which is 6 dB under full scale,
-  whatever the controls are and even if the arithmetic before the limiter went wrong. The fader that
-  follows it is never asked for a level above 1. The compiler checks that only output.stet, which
-  has that fader, uses Web Audio.
-- Only tested: the few lines there that connect the fader and set it, and that it's fed by
-  `Rig.fill`. While the built page is played hard, a meter checks that no sample reaches the
-  loudspeakers over the ceiling, or larger than it left the audio thread. How loud that is in the
-  room still depends on the device's own volume.
+  whatever the controls are. The fader that follows it is never asked to turn the sound up. The
+  compiler checks that only the fader's file, output.stet, uses Web Audio.
+- Only tested: the few lines that connect the rig to the fader, and set it. While the built page is
+  played hard, a meter checks that no sample reaches the loudspeakers over the limit, or larger than
+  the rig made it.
 
 **One press silences everything.** It counts even if Switch on follows at once, and the sound then
-starts afresh.
+starts afresh. The page first fades the sound for about a twentieth of a second, so that it doesn't
+click.
 
 - Proved: once the rig is told that it's off, it's the same as a new one, with no string, echo or
-  reverberation left. It then makes only zeros until it's told to switch on.
-- Only tested, with sound and without: that Silence, Escape and hiding the tab tell it so. The page
-  first fades the sound for about a twentieth of a second, so that it doesn't click.
-- Only tested: that Silence takes a second finger or a press that slips, that it calls off a tape's
-  tap, and that an interruption does as Silence does. That test suspends the sound in Chromium, and
-  no real phone has been tried.
+  reverberation left. It then makes only silence until it's told to switch on.
+- Only tested: that Silence, Escape and hiding the tab tell it so, with sound and without. Also
+  that Silence takes a second finger or a press that slips, that it calls off a tape's tap, and that
+  an interruption does as Silence does. No real phone has been tried.
 
 **Working a control doesn't click.** The gain takes a twenty-fifth of a second to reach a new value.
 A mute, a pickup, a tuning or a tape changes the strings at once, and the listener hears the old
-sound fade into the new over that same time. That fade is outside the loop, so it feeds nothing
-back. A tape's tap fades in with it, and the player's own taps and plucks keep their attack.
-Frets, the capo and the bar need no such fade, since they glide.
+sound fade into the new over that same time. A tape's tap fades in with it, and the player's own taps
+and plucks keep their attack. Frets, the capo and the bar need no such fade, since they glide.
 
-- Proved: neither the amplifier nor the air is given any of that fading sound. It never has more
-  than a twenty-fifth of a second left, which runs down with each sample, and after that the
-  listener's speakers are given the amplifier's sound and nothing else.
-- Only tested: that a change's edge, which is the largest second difference of the samples, is at
-  most twice that of the sound before or after it. That's tried with drawn settings and changes, and
-  on the built page. Also only tested are that controls which haven't changed start no new fade, the
-  gain's timing, the attack, and the notes and loudness of a few steady howls.
+- Proved: the fading sound never feeds back to the strings, and it's over within a twenty-fifth of a
+  second of the last change.
+- Only tested: that there's no click. The sharpest corner in the wave (its largest second difference)
+  has to be at most twice that of the sound before or after the change. That's tried with random
+  settings, and on the built page. Also only tested are that controls which haven't changed start no
+  new fade, the gain's timing, the attack, and the notes and loudness of a few steady howls.
 
 **Frets, the capo and the bar change only pitch.** They give no overtone any energy, and a muted
 string stays still.
 
-- Proved: to be sent them changes nothing in an unmuted string at that moment, and each step of a
-  slide leaves every overtone with just the energy that it had. The slide is part of `Rig.fill`, so
-  all that's proved above of growth, mutes and the ceiling holds in each of its samples.
+- Proved: each step of a slide leaves every overtone with just the energy that it had. All that's
+  proved above of growth, mutes and the limit holds during a slide too.
 - Only tested: that a slide goes straight to its goal in small steps, that one fret isn't held up by
   another or by the bar, and that a howl follows it.
 
 **With the bar at rest, each string is exactly at its tuning plus its fret or capo,** whatever came
 before. It then behaves as an open string tuned to that note would.
 
-- Proved: a rig that's on has reached the frets, the capo and the bend that it was last sent within a
-  twenty-fifth of a second of sound, and to be sent them again doesn't put that off. With no bend,
-  each string's pitch is then exactly that note, and its overtones have the pitches, losses and
-  sensitivities of a new string at that note.
-- Only tested: the formula from a note to its hertz, that each control sets the right fret, that
-  frets and the capo stay through a mute, a change of tuning and Silence, and that the tape follows
-  them and not the bar.
+- Proved: the rig reaches the frets, the capo and the bend that it was last sent within a twenty-fifth
+  of a second. With no bend, each string is then tuned exactly as a new string at that note would be.
+- Only tested: that frets and the capo stay through a mute, a change of tuning and Silence, and that
+  the tape follows them and not the bar.
 
 **The bar is sprung.** A cancelled touch, the window losing focus and Silence all let go of it, and
 it must then be taken afresh. The keys move it 12 semitones a second, unless a pointer holds it. A
 key that's still down when the pointer lifts takes over from there.
 
-- Proved, of the bar by itself: with nothing holding it, each frame brings it nearer to rest at 120
-  semitones a second, until it's exactly there. A frame doesn't move it while a pointer holds it, or
-  keys push both ways, and only the pointer that holds it can drag it.
-- Only tested: the keys' speed, that each of those events lets go of it, that it's dead while the
-  sound is off, and that the strings are in tune within a quarter of a second.
+- Proved: with nothing holding it, the bar returns at 120 semitones a second or faster, and stops
+  exactly at rest. Neither the spring nor a key moves it while a pointer holds it, or while keys push
+  both ways. Moving another pointer doesn't drag it.
+- Only tested: that a second finger can't take it over, that each of those events lets go of it, the
+  keys' speed, that it's dead while the sound is off, and that the strings are back in tune within a
+  quarter of a second.
 
 **A strum is nothing but plucks,** and each sounds just as a click on that string would at that
 moment. It changes no fret or mute, nor the fan. Silence ends it, even if Switch on follows at once.
 
-- Proved: `session.pluck` asks for one pluck of its own string, or for nothing if that's muted. The
-  compiler checks that a click on a string and both kinds of strum ask for no strike in any other way.
+- Proved: a click and both kinds of strum share one way of plucking, and strike in no other. It asks
+  for one pluck of its own string, or for nothing if that's muted.
 - Only tested: that a strum leaves the overtones as six clicks do, that it works no other control,
   that it can't begin with the sound off, and that Silence ends it.
 
@@ -160,12 +161,12 @@ The string that was pressed sounds when the pointer first reaches another, and u
 press. To go beyond string 1 or 6 and come back passes that string again. Letting go plucks nothing
 more, and each finger makes its own strum. A cancelled touch or the window losing focus lets go too.
 
-- Proved: given the row that a pointer has moved to, its stroke asks to pluck just the strings that it
-  arrived at, once each and in order, with the pressed one first as the strum begins. A run of the
-  button's strum asks for string 6 first, and after that only ever for the next string along.
-- Only tested: finding the row from the pointer, that each move reaches the right stroke, and that
-  letting go adds no pluck. So are the button's timing, that it gets as far as string 1, that a second
-  press stops the first, and that both kinds work while the other hand is busy.
+- Proved: given the row that a pointer has moved to, the move plucks just the strings that it arrived
+  at, once each and in order, with the pressed one first as the strum begins. The button's strum
+  starts at string 6, and only ever goes on to the next string along.
+- Only tested: finding the row from the pointer, telling one pointer from another, and that letting go
+  ends the strum and adds no pluck. So are the button's timing, that it gets as far as string 1, that
+  a second press stops the first, and that both kinds work while the other hand is busy.
 
 **One press of a button acts once, whatever the other hand is doing, and a scroll presses nothing
 but Silence.** A finger acts as it lifts, if it's still on the button. Silence acts as it's touched.
@@ -173,15 +174,7 @@ but Silence.** A finger acts as it lifts, if it's still on the button. Silence a
 - Only tested, with touch emulated in Chromium: that a finger does what a click does on each button
   and on a few of the frets, that several hold a chord, that the guitar stays held meanwhile, and
   that a finger presses nothing if it slides off, scrolls, stops a scroll or lands on a disabled
-  button.
-
-### Between the page and the rig
-
-- Proved: unless it's told to switch off, a rig is only ever sent controls and strikes just as the
-  session gave them out. The compiler checks that nothing but `Rig.follow` strikes an overtone, and
-  nothing but `Rig.fill` moves one on.
-- Only tested: that the session gives out what the player chose, and that each batch is sent, once
-  and promptly.
+  button. No test starts a scroll on a slider.
 
 ### What the strings show
 
@@ -192,21 +185,22 @@ that share its note. One that's only kept going by a howl, or by another string 
 doubles an overtone's energy starts "lately" again, and it isn't judged for the next twentieth of a
 second.
 
-- Proved: a reading of the rig has each overtone's real level and pitch, and has it as feeding
-  itself exactly when it meets that definition. The howl that's named is the loudest that's feeding
-  itself, and there's none only if no overtone is.
-- Only tested: that "lately" is a tenth of a second, for an overtone and for its note, that the wait
-  after a strike is a twentieth, and that no strike lights a string when the gain is clearly too low
-  to howl. So are the other labels, the notes' names and all that's drawn. The tape is a forecast
-  from the loop's gain, which tests compare with the real rig for every tuning and pickup, though
-  only at a few angles, gains, chords and capos.
+- Proved: the rig reports each overtone's real level, and the pitch that it's tuned to. Given the
+  shares of its losses that an overtone and its note have got back, it's marked as feeding itself
+  exactly when it passes those thresholds. The howl that's named is the loudest that's so marked, and
+  there's none only if no overtone is.
+- Only tested: working out those shares, and which overtones share a note. So a light could be wrong
+  with every proof passing. Tests check the lights in known howls, that "lately" is a tenth of a second
+  and the wait a twentieth, and that no strike lights a string when the gain is clearly too low to howl.
+- Only tested: the other labels, and the tape. That's a forecast, which tests compare with the real
+  rig for every tuning and pickup, though only at a few angles, gains, chords and capos.
 
 ### Where the checks stop
 
-The proofs are about calls that return. Some ranges, such as the amplifier's output and the length
-of a delay, are checked as it runs, and a panic on the audio thread would stop the sound. A test
-plays the rig at random to look for one. The proofs about the page's own tasks rest on Stet's
-experimental model of a page.
+The proofs don't show that the rig never fails. Some ranges, such as the amplifier's output and the
+length of a delay, are checked as it runs, and a failed check would stop the sound. A test plays the
+rig at random to look for one. The proofs about the page itself rest on Stet's experimental model of
+a page.
 
 A page test's clock doesn't drive the audio thread. So most of them run the rig without sound, and
 those in player.tests and fingers.tests, and most in strumming.tests, send orders to an audible rig
