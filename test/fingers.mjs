@@ -5,7 +5,7 @@ import assert from "node:assert/strict";
 import { writeFileSync } from "node:fs";
 import { setTimeout as sleep } from "node:timers/promises";
 import { findChromium, withPage } from "./support/chromium.mjs";
-import { eavesdrop, eventually, isHowling, listen } from "./support/listening.mjs";
+import { eavesdrop, eventually, isHowling, listen, slide } from "./support/listening.mjs";
 
 const chromium = findChromium();
 if (!chromium) {
@@ -48,12 +48,15 @@ await withPage(chromium, process.env.SITE, eavesdrop, async (_, send) => {
     addEventListener("touchstart", (event) => (window.wasCoasting = !event.cancelable));
   });
   const onTheMute = { x: (await middleOf(".mute")).x, y: 500 };
-  const changesTheMute = async () => {
-    const before = await countMutes();
-    await touch("touchStart", onTheMute);
+  const tap = async (place) => {
+    await touch("touchStart", place);
     await sleep(60);
     await touch("touchEnd");
     await sleep(300);
+  };
+  const changesTheMute = async () => {
+    const before = await countMutes();
+    await tap(onTheMute);
     return (await countMutes()) !== before;
   };
 
@@ -89,10 +92,28 @@ await withPage(chromium, process.env.SITE, eavesdrop, async (_, send) => {
   const onTheString = { x: (await middleOf(".string .wire")).x, y: 500 };
   await onlyStopsTheScroll("a string", async () => {
     await look(() => (window.wasClicked = false));
-    await touch("touchStart", onTheString);
-    await sleep(60);
-    await touch("touchEnd");
-    await sleep(300);
+    await tap(onTheString);
     return look(() => wasClicked);
+  });
+
+  // These two are pinned to the window instead.
+  const pin = (selector, top) =>
+    look((it, y) => {
+      document.querySelector(it).style.cssText = `position: fixed; left: 20px; top: ${y}px; width: 250px; z-index: 4`;
+    }, selector, top);
+
+  await pin("[aria-label=Volume]", 100);
+  await onlyStopsTheScroll("a slider", async () => {
+    await look(slide, "Volume", 20);
+    await tap(await middleOf("[aria-label=Volume]"));
+    return look(() => document.querySelector("[aria-label=Volume]").ariaValueText !== "20%");
+  });
+
+  // Each tap draws a new ring.
+  await pin(".stage > svg", 150);
+  await onlyStopsTheScroll("the guitar", async () => {
+    await look(() => void (window.knock = document.querySelector(".knock")));
+    await tap(await middleOf(".guitar .grip"));
+    return look(() => document.querySelector(".knock") !== knock);
   });
 });
