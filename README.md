@@ -168,13 +168,20 @@ more, and each finger makes its own strum. A cancelled touch or the window losin
   ends the strum and adds no pluck. So are the button's timing, that it gets as far as string 1, that
   a second press stops the first, and that both kinds work while the other hand is busy.
 
-**One press of a button acts once, whatever the other hand is doing, and a scroll presses nothing
-but Silence.** A finger acts as it lifts, if it's still on the button. Silence acts as it's touched.
+**One press of a button acts once, whatever the other hand is doing.** A finger acts as it lifts, if
+it's still on the button. Silence acts as it's touched.
 
 - Only tested, with touch emulated in Chromium: that a finger does what a click does on each button
   and on a few of the frets, that several hold a chord, that the guitar stays held meanwhile, and
-  that a finger presses nothing if it slides off, scrolls, stops a scroll or lands on a disabled
-  button. No test starts a scroll on a slider.
+  that a finger presses nothing if it slides off, or if the button stays disabled.
+
+**A scroll changes no setting, even for a moment, and presses nothing but Silence.** A finger sets a
+slider as it lifts from a tap, or once it has gone along it further than up or down. In the picture,
+too, a finger's drag has to set off sideways. A finger that has begun a drag can't then scroll.
+
+- Only tested, with touch emulated in Chromium: swipes of five shapes from each kind of control, a
+  finger that joins a scroll or stops it coasting, and that a finger still sets a slider while the
+  other hand is busy.
 
 ### What the strings show
 
@@ -215,9 +222,9 @@ It's all in site/src.
 |-|-|
 | The loop, with the claims | overtone, guitar_string, guitar, slides, amp, air, body, speakers, and rig, which joins them |
 | Keeping clicks out | fade, seams |
-| Other plain rules | pitch, setup, hanging, bar, stroke, reading, sweet_spots, scene, waves |
+| Other plain rules | pitch, setup, hanging, bar, stroke, intent, reading, sweet_spots, scene, waves |
 | State and input | session, player (the audio thread), output (the fader), hands (the picture), fingers (the buttons), strumming, keys |
-| Views | app, stage, room_picture, guitar_picture, tape, whammy, board, neck, panel |
+| Views | app, stage, room_picture, guitar_picture, tape, whammy, board, neck, panel, slider |
 
 The physics is bent in four places. The strap swings slower than a real one, and the strings lose
 their energy faster, so that one overtone has time to give way to the next. It's the guitar's

@@ -6,7 +6,7 @@ import browser
 const acts_at_once = ".silence"
 
 // A finger that moves less than this many pixels has stayed where it was.
-const slack = 10.0
+pub const slack = 10.0
 
 // `x` and `y` are where the finger landed on the screen, and the others are the same in the window.
 // A finger that's been called off presses nothing.
@@ -32,8 +32,8 @@ pub fn begin(handle: EventHandle) {
     @has_scrolled = false
   }
 
-  // This may be a finger that stops the page coasting. Only the browser can tell, so it decides.
-  if event.touches.size == 1 and not event.cancelable { return }
+  // Only the browser can tell whether it did, so it decides.
+  if may_stop_coasting(event) { return }
 
   for finger in event.changed_touches {
     button = button_under(finger) else continue
@@ -45,6 +45,11 @@ pub fn begin(handle: EventHandle) {
       client_y: finger.client_y,
     }
   }
+}
+
+// This finger may have landed on a page that was still coasting from a scroll.
+pub fn may_stop_coasting(start: TouchEvent) -> Bool {
+  start.touches.size == 1 and not start.cancelable
 }
 
 // The browser has taken the fingers that are down, to scroll or zoom.
@@ -89,7 +94,7 @@ action click(button: HTMLElement) {
   await button.click()
 }
 
-fn touch_event(handle: EventHandle) -> TouchEvent {
+pub fn touch_event(handle: EventHandle) -> TouchEvent {
   event_of(handle)?.as<TouchEvent>() else panic("only a touch's handler calls this")
 }
 

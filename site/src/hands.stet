@@ -1,4 +1,6 @@
 // Dragging and tapping in the picture.
+import ./fingers
+import ./intent { Intent }
 import ./scene
 import ./session
 
@@ -9,7 +11,14 @@ const tap_slack = 5.0
 const degrees_per_unit = 1.2
 
 // `anchor` is the handle's position when the press became a drag.
-data Grip { handle: Handle, pointer: Int, start_x: F64, start_y: F64, anchor: F64? = none }
+data Grip {
+  handle: Handle,
+  pointer: Int,
+  start_x: F64,
+  start_y: F64,
+  intent: Intent = :tap,
+  anchor: F64? = none,
+}
 
 var grip: Grip? = none
 pub live is_dragging = @grip?.anchor is not none
@@ -24,9 +33,14 @@ pub fn press(handle: Handle, event: PointerEvent) {
 pub fn drag(event: PointerEvent) {
   held = grip_of(event) else return
   (across, down) = (event.client_x - held.start_x, event.client_y - held.start_y)
-  if held.anchor is none and across.hypot(down) < tap_slack { return }
+  intent = held.intent.after(across, down, tap_slack)
+  if intent == :tap or (intent == :swipe and (event.touch or event.pen)) {
+    @grip = Grip { ..held, intent }
+    return
+  }
+
   anchor = held.anchor else position_of(held.handle)
-  @grip = Grip { ..held, anchor }
+  @grip = Grip { ..held, intent, anchor }
 
   units = across * scene.width / event.width
   match held.handle {
@@ -34,6 +48,11 @@ pub fn drag(event: PointerEvent) {
     :hook => session.slide_to(anchor + units / scene.units_per_meter)
     :ring => session.turn_to(anchor + units * degrees_per_unit)
   }
+}
+
+// A finger that stops the page coasting takes hold of nothing.
+pub fn land(handle: EventHandle) {
+  if fingers.may_stop_coasting(fingers.touch_event(handle)) { let_go() }
 }
 
 fn position_of(handle: Handle) -> F64 {
@@ -46,7 +65,7 @@ fn position_of(handle: Handle) -> F64 {
 
 pub fn release(event: PointerEvent) {
   held = grip_of(event) else return
-  if held.handle == :body and held.anchor is none { session.strike(:tap) }
+  if held.handle == :body and held.intent == :tap { session.strike(:tap) }
   let_go()
 }
 

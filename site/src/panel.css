@@ -33,25 +33,10 @@ section p {
   padding: 0.35rem 0.2rem 0.25rem;
 }
 
-.slider,
 .choices {
   display: grid;
   gap: 0.25rem;
   font-size: 0.85rem;
-}
-
-.slider { grid-template-columns: auto 1fr; }
-
-.slider input {
-  grid-column: span 2;
-  width: 100%;
-  margin: 0;
-}
-
-.shown {
-  color: var(--dim);
-  font-variant-numeric: tabular-nums;
-  text-align: end;
 }
 
 .segmented {

@@ -5,6 +5,7 @@ import ./keys { Guide }
 import ./pitch { Tuning }
 import ./session
 import ./setup { Pickup }
+import ./slider { Slider }
 import ./strumming
 
 pub view Panel() {
@@ -96,23 +97,6 @@ view AmpControls() {
     />
     <p>"Gain feeds the strings. Volume is only what you hear."</p>
   </section>
-}
-
-view Slider(label: Str, shown: Str, range: (F64, F64), step: F64, amount: F64, on.slide: F64) {
-  <div class="slider">
-    <span aria-hidden="true">{label}</span>
-    <span class="shown" aria-hidden="true">{shown}</span>
-    <input
-      type="range"
-      aria-label={label}
-      aria-valuetext={shown}
-      min={range.0}
-      max={range.1}
-      step={step}
-      value={amount}
-      on.input={on.slide(value)}
-    />
-  </div>
 }
 
 view Choices(label: Str, children: view()) {

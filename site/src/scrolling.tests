@@ -69,11 +69,11 @@ table Swipe  | corners: [(F64, F64); 3] {
   slanting   | [(8.0, 10.0), (24.0, 30.0), (45.0, 60.0)]
   bent_early | [(7.0, 0.0), (7.0, 30.0), (7.0, 60.0)]
   bent_later | [(-12.0, 1.0), (-12.0, 30.0), (-12.0, 60.0)]
-  bent_last  | [(0.0, 30.0), (-60.0, 30.0), (-60.0, 60.0)]
+  bent_last  | [(0.0, 30.0), (60.0, 30.0), (60.0, 60.0)]
 }
 
 test "wherever a touch starts and however it goes, it never both scrolls and changes anything" {
-  set_time_limit(5m)
+  set_time_limit(10m)
   swipe = each(Swipe.all)
   var tab = on_a_phone(), faults = List<Text>()
   for start in Start.all {

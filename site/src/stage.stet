@@ -29,6 +29,9 @@ pub view Stage() {
       on.pointermove={hands.drag(event)}
       on.pointerup={hands.release(event)}
       on.pointercancel={hands.cancel(event)}
+      on.touchstart={hands.land(event.handle)}
+      // A finger that has begun a drag can't go on to scroll.
+      on.touchmove={if hands.is_dragging { event.prevent_default() }}
     >
       <Room/>
       for overtone in @chord[..min(@chord.size, most_notes_drawn)] key overtone.note.number {
