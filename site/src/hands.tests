@@ -1,6 +1,6 @@
 import test_tabs { BrowserTab, css, open_tab, wait }
 import ./player { Audio }
-import ./visiting { NoAudio, activities, hanging_still_at, shown }
+import ./visiting { NoAudio, activities, hanging_still_at, longest_step, shown, watch_guitar }
 
 with test_tabs, Audio = NoAudio {}
 
@@ -49,6 +49,29 @@ test "a pull past the edge of the picture stops at the end of the rail" {
   pull(tab, 558.0, 292.0, 500.0)
   wait(1s)
   expect distance(tab) == "2.25 m" and shown(tab, "Distance") == "1.90 m"
+}
+
+test "a thrown guitar moves on smoothly from where the hand left it" {
+  set_time_limit(120s)
+  is_finger = each(false, true)
+  (from, to, frames) = each((60, 180, 30), (60, 180, 15), (60, 180, 60), (180, 60, 30))
+  tab = opened()
+  tab.click("Fan")
+  tab.type("Distance", "{F64(from) / 100.0}")
+  wait(2s)
+  tab.set_frame_rate(60)
+  start = 236.0 + 2.8 * F64(from)
+  if is_finger { tab.finger_down(picture, start, 292.0) } else { pull(tab, start, 292.0, 0.0) }
+  for frame in 1..=frames {
+    wait(17ms)
+    x = start + 2.8 * F64((to - from) * frame / frames)
+    if is_finger { tab.finger_move(picture, x, 292.0) } else { tab.point_at(picture, x, 292.0) }
+  }
+
+  if is_finger { tab.finger_up() } else { tab.pointer_up() }
+  places = watch_guitar(tab, 7)
+  way = if to > from { 1 } else { -1 }
+  expect places.filter(place => (place - to) * way < -2) == [] and longest_step(places) <= 5
 }
 
 test "the hook slides, and the ring turns the guitar round to show its back" {

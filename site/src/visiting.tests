@@ -39,6 +39,27 @@ pub fn marks(tab: BrowserTab) -> List<Text> {
 
 pub fn caption(tab: BrowserTab) -> Text { tab.texts(css(".howl")).join("") }
 
+// Where the guitar is, in centimeters from the amplifier.
+pub fn centimeters(tab: BrowserTab) -> Int {
+  meters = tab.texts(css(".ruler"))[0].first_bytes(4).to_float() else panic("it's a distance")
+  (meters * 100.0).round().to_int_clamped()
+}
+
+// Where it is now, and after each of the next few frames, at sixty a second.
+pub fn watch_guitar(tab: BrowserTab, frames: Int) -> List<Int> {
+  var places: List<Int> = [centimeters(tab)]
+  for _ in 0..frames {
+    wait(16ms)
+    places.push(centimeters(tab))
+  }
+
+  places
+}
+
+pub fn longest_step(places: [Int]) -> Int {
+  List.filled_by(places.size - 1, i => (places[i + 1] - places[i]).abs()).max() else 0
+}
+
 pub fn shown(tab: BrowserTab, slider: Str) -> Text {
   tab.attribute(slider, "aria-valuetext") else ""
 }
