@@ -50,6 +50,13 @@ pub type Hanging {
   pub readonly is_steadied: Bool = false,
   pub readonly fan_seconds: F64 = 0.0,
 }
+  // A guitar that's held is at the hand, and its strap isn't stretched, so it has nowhere to snap
+  // to.
+  claim if @hand is some(hand) {
+    (@hook_now + @swing.offset - hand).abs() <= rounding and @swing.offset.abs() <= reach + rounding
+  }
+
+const rounding = 1e-9
 
 pub fn Hanging.new() -> Hanging { Hanging {} }
 
@@ -107,6 +114,8 @@ pub fn Hanging.hold(edit self, distance: F64) {
 const fastest_throw = 0.6
 
 pub fn Hanging.let_go(edit self) {
+  claim if old @hand is some(hand) { (@pose().distance - hand).abs() <= rounding }
+
   if @hand.take() is none { return }
   @swing.speed = @swing.speed.clamp(-fastest_throw, fastest_throw)
 }

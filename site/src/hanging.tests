@@ -64,8 +64,7 @@ test "parking stops a swing within two seconds, and a shove starts one again" {
 
 type Move = hold(i16) | let_go | shove | park(Bool) | fan | frame(u8)
 
-test "however it's handled, it settles under its hook once it's left alone" (moves: List<Move>) {
-  var hanging = at_80_centimeters()
+fn handle(edit hanging: Hanging, moves: [Move]) {
   for move in moves {
     match move {
       :hold(centimeters) => hanging.hold(F64(centimeters) / 100.0)
@@ -78,8 +77,61 @@ test "however it's handled, it settles under its hook once it's left alone" (mov
 
     expect nearest <= hanging.pose().distance <= farthest
   }
+}
 
+test "however it's handled, it settles under its hook once it's left alone" (moves: List<Move>) {
+  var hanging = at_80_centimeters()
+  handle(edit hanging, moves)
   hanging.let_go()
   _ = watch(edit hanging, 40)
   expect hanging.pose().distance.is_near(hanging.hook, 0.002)
+}
+
+// The furthest that it goes in any frame of the tenth of a second after it's let go from `hand`.
+fn longest_step_from(edit hanging: Hanging, hand: F64) -> F64 {
+  hanging.let_go()
+  var last = hand, longest = 0.0
+  for _ in 0..6 {
+    hanging.advance(1.0 / 60.0, true)
+    longest = max(longest, (hanging.pose().distance - last).abs())
+    last = hanging.pose().distance
+  }
+
+  longest
+}
+
+test "however it's thrown, it leaves the hand at under a meter a second" (
+  before: List<Move>,
+  from: u8,
+  to: u8,
+  frames: u8,
+  is_let_go_between_frames: Bool,
+) {
+  var hanging = at_80_centimeters()
+  handle(edit hanging, before)
+  (start, end, steps) = (0.25 + F64(from) / 128.0, 0.25 + F64(to) / 128.0, 1 + frames % 64)
+  for step in 0..=steps {
+    hanging.hold(start + (end - start) * F64(step) / F64(steps))
+    if step < steps or not is_let_go_between_frames { hanging.advance(1.0 / 60.0, true) }
+  }
+
+  expect longest_step_from(edit hanging, end) < 1.0 / 60.0
+}
+
+// A glide goes a seventh of the way in its first frame, and the swing may add a little.
+test "wherever its hook is sent while it's held, it stays, and then glides there" (
+  before: List<Move>,
+  at: u8,
+  hook: Hook,
+  is_parked: Bool,
+  seconds: u8,
+) {
+  var hanging = at_80_centimeters()
+  handle(edit hanging, before)
+  hand = 0.25 + F64(at) / 128.0
+  hanging.hold(hand)
+  way = (hook - hanging.hook).abs()
+  if is_parked { hanging.park(hook) } else { hanging.hook = hook }
+  expect watch(edit hanging, seconds % 3).all(distance => distance.is_near(hand, 1e-9))
+  expect longest_step_from(edit hanging, hand) < way / 7.0 + 1.0 / 60.0
 }
