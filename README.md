@@ -147,6 +147,14 @@ key that's still down when the pointer lifts takes over from there.
   keys' speed, that it's dead while the sound is off, and that the strings are back in tune within a
   quarter of a second.
 
+**The guitar never jumps as it's let go.** A hand that pulls it further than it can swing takes the
+hook along, and a hook that's sent elsewhere meanwhile goes only as far as the strap lets it.
+
+- Proved: a guitar that's held is at the hand and within its strap's reach, and is still there as the
+  hand lets go.
+- Only tested: the frames after that. A throw leaves the hand at under a meter a second, and a hook
+  that was held back glides on.
+
 **A strum is nothing but plucks,** and each sounds just as a click on that string would at that
 moment. It changes no fret or mute, nor the fan. Silence ends it, even if Switch on follows at once.
 

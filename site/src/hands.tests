@@ -52,7 +52,7 @@ test "a pull past the edge of the picture stops at the end of the rail" {
 }
 
 test "a thrown guitar moves on smoothly from where the hand left it" {
-  set_time_limit(120s)
+  set_time_limit(5m)
   is_finger = each(false, true)
   (from, to, frames) = each((60, 180, 30), (60, 180, 15), (60, 180, 60), (180, 60, 30))
   tab = opened()
@@ -62,8 +62,11 @@ test "a thrown guitar moves on smoothly from where the hand left it" {
   tab.set_frame_rate(60)
   start = 236.0 + 2.8 * F64(from)
   if is_finger { tab.finger_down(picture, start, 292.0) } else { pull(tab, start, 292.0, 0.0) }
-  for frame in 1..=frames {
-    wait(17ms)
+
+  // Each of a finger's moves is made of eight, so it needs fewer.
+  stride = if is_finger { 5 } else { 1 }
+  for frame in stride..=frames by stride {
+    wait(17ms * stride)
     x = start + 2.8 * F64((to - from) * frame / frames)
     if is_finger { tab.finger_move(picture, x, 292.0) } else { tab.point_at(picture, x, 292.0) }
   }

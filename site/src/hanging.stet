@@ -35,25 +35,27 @@ fn Sway.stop_at(edit self, low: F64, high: F64) {
   if not (low <= @offset <= high) { self = Sway { offset: @offset.clamp(low, high) } }
 }
 
+// Where a hand is holding the guitar, and where that was in the last frame.
+data Hand { at: Distance, before: Distance }
+
 pub type Hanging {
   // Where the player has put the hook and turned the strap. The guitar glides there.
   pub hook: Hook = 1.15,
   pub turn: Degrees = 15.0,
   pub is_fan_on: Bool = true,
-  pub readonly hook_now: F64 = 1.15,
+  pub readonly hook_now: Hook = 1.15,
   turn_now: F64 = 15.0,
   swing: Sway = Sway {},
   twist: Sway = Sway {},
-  // Where a hand is holding it, in meters from the amplifier.
-  hand: Distance? = none,
+  hand: Hand? = none,
   // It has been parked, and not dragged or shoved since.
   pub readonly is_steadied: Bool = false,
   pub readonly fan_seconds: F64 = 0.0,
 }
-  // A guitar that's held is at the hand, and its strap isn't stretched, so it has nowhere to snap
-  // to.
+  // A held guitar is at the hand, and its strap isn't stretched, so it has nowhere to snap to.
   claim if @hand is some(hand) {
-    (@hook_now + @swing.offset - hand).abs() <= rounding and @swing.offset.abs() <= reach + rounding
+    (@hook_now + @swing.offset - hand.at).abs() <= rounding
+      and @swing.offset.abs() <= reach + rounding
   }
 
 const rounding = 1e-9
@@ -72,7 +74,6 @@ pub fn Hanging.advance(edit self, seconds: F64, has_power: Bool) {
   require 0.0 < seconds <= 0.1
 
   glide = 1.0 - (-9.0 * seconds).exp()
-  before = @hook_now + @swing.offset
   @hook_now += (@hook - @hook_now) * glide
   @turn_now += (@turn - @turn_now) * glide
 
@@ -84,8 +85,9 @@ pub fn Hanging.advance(edit self, seconds: F64, has_power: Bool) {
 
   if @hand is some(hand) {
     // The swing remembers the hand's speed, so that the guitar can be thrown.
-    @swing.speed += ((hand - before) / seconds - @swing.speed) * glide
-    @swing.offset = hand - @hook_now
+    @swing.speed += ((hand.at - hand.before) / seconds - @swing.speed) * glide
+    @hand = Hand { ..hand, before: hand.at }
+    (@hook_now, @swing.offset) = strap_to(hand.at, @hook_now)
   } else {
     @swing.advance(seconds, if is_calm { steadied } else { swinging }, push)
     @swing.stop_at(max(-reach, nearest - @hook_now), reach)
@@ -106,15 +108,24 @@ pub fn Hanging.hold(edit self, distance: F64) {
   require distance.is_finite()
 
   hand = distance.clamp(nearest, farthest)
-  @hand = hand
-  @hook = @hook.clamp(hand - reach, hand + reach).clamp(rail_start, rail_end)
+  @hand = Hand { at: hand, before: @hand?.before else @pose().distance }
+  (@hook, @swing.offset) = strap_to(hand, @hook)
+  @hook_now = @hook
   @is_steadied = false
+}
+
+// The nearest that a hand lets the hook be to where it's wanted, and the hand's offset from there.
+fn strap_to(hand: Distance, wanted: Hook) -> (Hook, F64) {
+  claim (result.0 + result.1 - hand).abs() <= rounding and result.1.abs() <= reach + rounding
+
+  hook = wanted.clamp(hand - reach, hand + reach).clamp(rail_start, rail_end)
+  (hook, hand - hook)
 }
 
 const fastest_throw = 0.6
 
 pub fn Hanging.let_go(edit self) {
-  claim if old @hand is some(hand) { (@pose().distance - hand).abs() <= rounding }
+  claim if old @hand is some(hand) { (@pose().distance - hand.at).abs() <= rounding }
 
   if @hand.take() is none { return }
   @swing.speed = @swing.speed.clamp(-fastest_throw, fastest_throw)

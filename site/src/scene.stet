@@ -18,9 +18,7 @@ pub data Placement { x: F64, y: F64, lean: F64 }
 
 pub fn place(pose: Pose, hook: F64) -> Placement {
   x = x_of(pose.distance)
-
-  // The hook may lag far behind a fast drag, and the strap is then drawn at its steepest.
-  lean = ((x_of(hook) - x) / drop).clamp(-0.6, 0.6).asin()
+  lean = ((x_of(hook) - x) / drop).asin()
   Placement { x, y: rail_y + drop * lean.cos(), lean: lean.to_degrees() }
 }
 
