@@ -2,26 +2,11 @@
 // Strums the built page, with its real clock and its real sound.
 import assert from "node:assert/strict";
 import { setTimeout as sleep } from "node:timers/promises";
-import { eventually, isHowling, loseFocus, press, regainFocus, slide, withSound } from "./support/listening.mjs";
+import {
+  eventually, isHowling, loseFocus, placeOnString, press, regainFocus, slide, watchStrings, withSound,
+} from "./support/listening.mjs";
 
-// These run in the page. This one notes the moment at which the rig first reports each string plucked.
-function watchStrings() {
-  window.watcher?.disconnect();
-  window.stirred = [];
-  window.watcher = new MutationObserver(() => {
-    for (let string = 6; string >= 1; string--) {
-      const level = document.querySelector(`.string:nth-child(${string}) .lamp`).style.getPropertyValue("--level");
-      if (level > 0.1 && !stirred.some((it) => it.string === string)) stirred.push({ string, at: performance.now() });
-    }
-  });
-  watcher.observe(document.querySelector(".board"), { subtree: true, attributeFilter: ["style"] });
-}
-
-function placeOnString(string) {
-  const { x, y, width, height } = document.querySelector(`.string:nth-child(${string}) .wire`).getBoundingClientRect();
-  return { x: x + width / 2, y: y + height / 2 };
-}
-
+// This runs in the page.
 function stall(milliseconds) {
   const end = performance.now() + milliseconds;
   while (performance.now() < end);
@@ -34,7 +19,7 @@ await withSound(async ({ run, send, hears }) => {
   const stirred = () => run(() => stirred.map((it) => it.string).join(" "));
   const rest = async () => {
     await hears("the strings come to rest", () => run(() => !document.querySelector(".string:not(.is-still, .is-muted)")));
-    await run(watchStrings);
+    await run(watchStrings, 0.1);
   };
   const stirsOnly = async (what, strings) => {
     await eventually(what, async () => (await stirred()) === strings);

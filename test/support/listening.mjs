@@ -71,6 +71,24 @@ export function slide(label, value) {
   slider.dispatchEvent(new Event("input", { bubbles: true }));
 }
 
+// Notes the moment at which the rig first reports each string stirred by more than `least`.
+export function watchStrings(least) {
+  window.watcher?.disconnect();
+  window.stirred = [];
+  window.watcher = new MutationObserver(() => {
+    for (let string = 6; string >= 1; string--) {
+      const level = document.querySelector(`.string:nth-child(${string}) .lamp`).style.getPropertyValue("--level");
+      if (level > least && !stirred.some((it) => it.string === string)) stirred.push({ string, at: performance.now() });
+    }
+  });
+  watcher.observe(document.querySelector(".board"), { subtree: true, attributeFilter: ["style"] });
+}
+
+export function placeOnString(string) {
+  const { x, y, width, height } = document.querySelector(`.string:nth-child(${string}) .wire`).getBoundingClientRect();
+  return { x: x + width / 2, y: y + height / 2 };
+}
+
 // A frame that takes the focus blurs the window for real, and leaves the tab showing.
 export function loseFocus() {
   document.body.appendChild(document.createElement("iframe")).contentWindow.focus();
