@@ -95,4 +95,11 @@ await withPage(chromium, process.env.SITE, eavesdrop, async (run, send) => {
   assert(0.002 < peak && peak < 0.01, `the peak was ${peak} after a silence`);
   assert(await run(() => document.querySelector(".string:nth-child(4)").matches(".is-muted")));
   console.log("ok: a silence and a mute during the load are both kept");
+
+  // A device may also be slow to give the sound back, as after a phone call.
+  await run(() => ear.context.suspend());
+  await eventually("an interruption switches it off", async () => /Switch on/.test(await caption()));
+  await run(holdBack, "AudioContext", "resume");
+  await click("Switch on");
+  await playsOneTap("a slow start");
 });
