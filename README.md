@@ -15,7 +15,7 @@ Press **Switch on**, and a fan sways the guitar from one howl to the next.
 - **Strum** by pressing on one of those strings and dragging up or down across the others, with a
   mouse or a finger. The Strum button, or R, plucks from string 6 to string 1, 60 ms apart, and
   starts over if it's pressed again. Both pass over muted strings, and neither begins while the sound
-  is off.
+  is off or loading.
 - **The neck** has twelve frets for each string, and their numbers set the capo. Press a fret to hold
   it, and the string slides there. It sounds at the higher of its own fret and the capo's, so a fret
   behind the capo waits until the capo leaves. **Open strings** lifts the six frets, and leaves the
@@ -107,6 +107,12 @@ click.
 - Only tested: that Silence, Escape and hiding the tab tell it so, with sound and without. Also
   that Silence takes a second finger or a press that slips, that it calls off a tape's tap, and that
   an interruption does as Silence does. No real phone has been tried.
+
+**No strike is saved up while the sound loads.** The caption says that it's loading, and nothing can
+be tapped, plucked or strummed. The other controls work, and so does Silence. The one tap of switching
+on comes when it's ready. It's the same while a device is slow to give back the sound.
+
+- Only tested: each way of striking during a load, and the built page's peak after a slow one.
 
 **Working a control doesn't click.** The gain takes a twenty-fifth of a second to reach a new value.
 A mute, a pickup, a tuning or a tape changes the strings at once, and the listener hears the old

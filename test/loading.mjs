@@ -102,4 +102,11 @@ await withPage(chromium, process.env.SITE, eavesdrop, async (run, send) => {
   await run(holdBack, "AudioContext", "resume");
   await click("Switch on");
   await playsOneTap("a slow start");
+
+  await openSlowly();
+  await click("Switch on");
+  await run(() => finish(Promise.reject(new Error("offline"))));
+  await eventually("a download that fails leaves the strings to be watched", async () =>
+    (await run(() => !!document.querySelector("[role=alert]"))) && !/loading/.test(await caption()),
+  );
 });

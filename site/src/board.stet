@@ -10,7 +10,7 @@ pub view Board() {
   // A click and a strum sound a string in the same way, and in no other.
   claim never uses session.strike except [session.pluck]
 
-  <section class="board" class.is-live={session.is_on} aria-label="Strings">
+  <section class="board" class.is-live={session.is_playing} aria-label="Strings">
     <div class="board-head" aria-hidden="true">
       <span>"Mute"</span>
       <span>"Strings " <small>"click to pluck, drag across to strum"</small></span>
@@ -39,7 +39,7 @@ view StringRow(index: StringIndex, string: StringReading) {
     <button
       class="plain wire"
       aria-label="Pluck string {index + 1}"
-      disabled={@is_muted or not session.is_on}
+      disabled={@is_muted or not session.is_playing}
       on.click={strumming.click(index, event)}
       on.pointerdown={strumming.press(index, event)}
       on.pointermove={strumming.drag(index, event)}

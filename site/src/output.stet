@@ -8,6 +8,7 @@ pub fn open_context(rate: Int) -> AudioContext? {
 
 // Returns false if the browser won't play.
 pub fn resume(context: AudioContext) -> Bool {
+  if context.state == :running { return true }
   await context.resume() catch _ { return false }
   true
 }

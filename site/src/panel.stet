@@ -19,11 +19,11 @@ pub view Panel() {
 view GuitarControls() {
   <section aria-label="Guitar">
     <div class="actions">
-      <button disabled={not session.is_on} on.click={session.strike(:tap)}>
+      <button disabled={not session.is_playing} on.click={session.strike(:tap)}>
         <Icon name={icons.hand}/>
         "Tap"
       </button>
-      <button disabled={not session.is_on} on.click={strumming.strum()}>
+      <button disabled={not session.is_playing} on.click={strumming.strum()}>
         <Icon name={icons.guitar}/>
         "Strum"
       </button>

@@ -25,6 +25,7 @@ const silent_rate = 12000
 const exchange_interval = 12ms
 
 var audio: AudioContext? = none
+var has_loaded = false
 pub var has_no_sound = false
 
 // A browser allows sound only after a click or a key press, so call this from a handler.
@@ -34,8 +35,8 @@ pub fn switch_on() {
     @has_no_sound = @audio is none
   }
 
-  wake()
   session.switch_on()
+  start_when_ready()
 }
 
 fn open_context() -> AudioContext? {
@@ -43,12 +44,16 @@ fn open_context() -> AudioContext? {
   output.open_context(audible_rate)
 }
 
-// A phone suspends the context for a call, and doesn't always resume it.
-action wake() {
+action start_when_ready() {
   restart if running
 
-  context = @audio else return
-  if not await output.resume(context) { @has_no_sound = true }
+  // A phone suspends the context for a call, and doesn't always resume it.
+  if @audio is some(context) and not @has_no_sound and not await output.resume(context) {
+    @has_no_sound = true
+  }
+
+  await until @has_loaded or @has_no_sound
+  session.start_playing()
 }
 
 // Otherwise the page would show a howl that nobody hears, and that might come back unasked.
@@ -72,6 +77,7 @@ task play_aloud {
   }
 
   fader = Fader(context, node)
+  @has_loaded = true
   loop {
     await until session.is_on
     fader.fade_to(1.0, 0.001)

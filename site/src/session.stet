@@ -11,7 +11,13 @@ import ./speakers { Volume }
 
 const defaults = Controls {}
 
-pub var is_on = false
+// It's loading from when it's switched on until the sound is ready.
+type Power = off | loading | playing
+
+var power = Power.off
+pub live is_on = @power != :off
+pub live is_playing = @power == :playing
+
 pub var gain: Gain = defaults.gain
 pub var volume: Volume = defaults.volume
 pub var setup: Setup = defaults.setup
@@ -33,6 +39,9 @@ var last_heard: Reading? = none
 // Nothing from before a silence is left to be played or shown after it.
 tested claim @is_on or (@strikes.is_empty() and @last_heard is none)
 
+// No strike is saved up while the sound loads.
+tested claim @is_playing or @strikes.is_empty()
+
 // The bar is dead while the sound is off.
 tested claim @is_on or @bar == Bar()
 
@@ -53,14 +62,17 @@ pub live reading = Reading.shown(@last_heard, @setup, @muted, bend: @bend)
 pub live string_notes = List.filled_by(string_count, i => @setup.note(i, 0, bend: @bend))
 pub live howl = @reading.howl()
 
-// Switching on jolts the guitar, so that there's something to hear at once.
-pub fn switch_on() {
-  @is_on = true
+pub fn switch_on() { @power = :loading }
+
+// The sound is ready. That jolts the guitar, so that there's something to hear at once.
+pub fn start_playing() {
+  if @power != :loading { return }
+  @power = :playing
   strike(:tap)
 }
 
 pub fn silence() {
-  @is_on = false
+  @power = :off
   @silences += 1
   @strikes.clear()
   @last_heard = none
@@ -68,7 +80,7 @@ pub fn silence() {
 }
 
 pub fn strike(strike: Strike) {
-  if not @is_on { return }
+  if not @is_playing { return }
   @strikes.push(strike)
   if strike == :tap { @taps += 1 }
 }

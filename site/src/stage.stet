@@ -59,7 +59,7 @@ pub view Stage() {
           setup={session.setup}
           bend={session.bend}
         />
-        if session.is_on { <circle class="knock" key={session.taps} r="60"/> }
+        if session.is_playing { <circle class="knock" key={session.taps} r="60"/> }
       </g>
       <Rail/>
       <Ruler/>
@@ -80,7 +80,9 @@ view Welcome() {
 }
 
 view NowPlaying() {
-  if session.howl is some(howl) {
+  if not session.is_playing {
+    <p class="howl is-quiet"><b>"Wait"</b> " The sound is loading."</p>
+  } else if session.howl is some(howl) {
     <p class="howl" style.--hue={howl.note.hue()}>
       <b>{howl.note.name()}</b>
       " {howl.hertz.to_fixed(0)} Hz"

@@ -12,7 +12,7 @@ pub action strum() {
   claim never uses session.strike except [session.pluck]
   claim before session.pluck(string) { string == 5 - session.pluck.calls.size }
 
-  if not session.is_on { return }
+  if not session.is_playing { return }
   (silences, start) = (session.silences, Clock.monotonic())
   for turn in 0..string_count {
     // Each turn is timed from the start, so that a busy page's delays don't add up.
@@ -38,7 +38,7 @@ fn row_of(string: StringIndex, event: PointerEvent) -> Row {
 }
 
 pub fn press(string: StringIndex, event: PointerEvent) {
-  if event.button != 0 or not session.is_on { return }
+  if event.button != 0 or not session.is_playing { return }
 
   // A browser may give a string a press that's just over its edge.
   stroke = Stroke(row_of(string, event).clamp(0, string_count - 1))
