@@ -1,6 +1,6 @@
 #!/usr/bin/env node
-// Drags the mouse over the built page's text, where the browser may take over and keep a key's
-// release to itself.
+// Has the browser keep a release from the built page, in each way that it can, and watches that the
+// bar still springs back. bends.mjs has the window losing focus.
 import assert from "node:assert/strict";
 import { setTimeout as sleep } from "node:timers/promises";
 import { eventually, press, slide, withSound } from "./support/listening.mjs";
@@ -34,9 +34,16 @@ await withSound(async ({ run, send }) => {
     return at(1);
   };
   const isBent = () => eventually("the bar is bent", () => run(() => document.querySelector("[role=slider]").ariaValueNow !== "0"));
+  const faults = [];
   const springsBack = async (what) => {
-    assert.equal(await run(bendSoon), "0.0 semitones", `the bar stuck after ${what}`);
-    console.log(`ok: the bar springs back after ${what}`);
+    if ((await run(bendSoon)) === "0.0 semitones") return console.log(`ok: the bar springs back after ${what}`);
+    faults.push(`the bar stuck after ${what}`);
+    for (const label of ["Silence", "Switch on"]) await eventually(label, () => run(press, label));
+  };
+  const selectsNothing = async (what, from, across, down) => {
+    await run(() => getSelection().empty());
+    await mouse("mouseReleased", await drag(from, across, down));
+    if ((await selected()) !== "") faults.push(`a drag from ${what} selected text`);
   };
   const releasesDuringDrag = async (letter, selector) => {
     await key("keyDown", letter);
@@ -52,11 +59,29 @@ await withSound(async ({ run, send }) => {
   await run(slide, "Angle", 0);
   assert(await run(press, "Hold A4 at 0.80"));
 
-  await mouse("mouseReleased", await drag(await startOf(".lamp"), 0, 150));
-  const strummedText = await selected();
+  for (const part of [".board", ".board-head small", ".lamps-head", ".mute", ".wire", ".activity"]) {
+    await selectsNothing(part, await startOf(part), 250, 250);
+  }
+  await selectsNothing("the lamps", await startOf(".lamp"), 0, 150);
   await releasesDuringDrag("z", ".string:nth-child(2) .lamp");
-  assert.equal(strummedText, "");
 
-  await run(() => getSelection().selectAllChildren(document.querySelector(".guide")));
-  await releasesDuringDrag("z", ".guide b");
+  for (const [letter, text] of [["z", ".guide b"], ["x", "h1"]]) {
+    await run(() => getSelection().selectAllChildren(document.body));
+    await releasesDuringDrag(letter, text);
+  }
+  await run(() => getSelection().empty());
+
+  // A menu takes the keys until it's closed.
+  await key("keyDown", "z");
+  await isBent();
+  for (const type of ["mousePressed", "mouseReleased"]) await mouse(type, await startOf("h1"), "right");
+  await springsBack("a menu opens");
+  await key("keyUp", "z");
+
+  const onTheBar = await drag(await startOf("[role=slider]"), 50, 0);
+  await isBent();
+  await mouse("mouseMoved", onTheBar, "none");
+  await springsBack("the mouse turns up with its button released");
+
+  assert.deepEqual(faults, []);
 });
