@@ -142,16 +142,17 @@ before. It then behaves as an open string tuned to that note would.
 - Only tested: that frets and the capo stay through a mute, a change of tuning and Silence, and that
   the tape follows them and not the bar.
 
-**The bar is sprung.** A cancelled touch, the window losing focus and Silence all let go of it, and
-it must then be taken afresh. The keys move it 12 semitones a second, unless a pointer holds it. A
-key that's still down when the pointer lifts takes over from there.
+**The bar is sprung, and never stays bent with nothing holding it.** A cancelled touch, the window
+losing focus, a drag of selected text and Silence all let go of it, and it must then be taken afresh.
+A context menu lets go of its keys. The keys move it 12 semitones a second, unless a pointer holds
+it. A key that's still down when the pointer lifts takes over from there.
 
 - Proved: with nothing holding it, the bar returns at 120 semitones a second or faster, and stops
   exactly at rest. Neither the spring nor a key moves it while a pointer holds it, or while keys push
   both ways. Moving another pointer doesn't drag it.
 - Only tested: that a second finger can't take it over, that each of those events lets go of it, the
   keys' speed, that it's dead while the sound is off, and that the strings are back in tune within a
-  quarter of a second.
+  quarter of a second. So is that a drag across the strings' panel selects no text.
 
 **The guitar never jumps as it's let go.** A hand that pulls it further than it can swing takes the
 hook along, and a hook that's sent elsewhere meanwhile goes only as far as the strap lets it.

@@ -4,6 +4,7 @@
   border: 1px solid var(--rule);
   border-radius: 0.75rem;
   background: var(--panel);
+  user-select: none;
 }
 
 ol {
@@ -68,7 +69,6 @@ ol {
   min-height: 0;
   padding: 0;
   opacity: 1;
-  user-select: none;
 }
 
 /* A finger strums these, and doesn't scroll. */

@@ -141,11 +141,19 @@ pub fn drop_bar(pointer: Int) {
   if @bar.is_held_by(pointer) { @bar.let_go() }
 }
 
-// A key or a button that's let go in another window is never reported.
-task let_go_of_bar_on_blur {
+// A key or a button that's let go in another window, or during a drag of text, is never reported.
+task let_go_of_bar_on_blur_or_drag {
   loop {
-    await Window.wait_for(["blur"])
+    await Window.wait_for(["blur", "dragstart", "dragend"])
     @bar.let_go()
+  }
+}
+
+// Nor is a key that's let go in a menu. A finger keeps the bar, since any long press asks for one.
+task release_bar_keys_on_menu {
+  loop {
+    await Window.wait_for(["contextmenu"])
+    @bar.release_keys()
   }
 }
 

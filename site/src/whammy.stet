@@ -19,6 +19,12 @@ fn grab(event: PointerEvent) {
   session.grab_bar(event.id, semitones_at(event), is_on_handle)
 }
 
+// No menu opens here, so the keys needn't be let go for one.
+fn refuse_menu(event: PointerEvent) {
+  event.prevent_default()
+  event.stop_propagation()
+}
+
 // While it has the focus, the arrows do as Z and X do.
 fn press(event: KeyEvent) {
   if event.alt or event.ctrl or event.meta { return }
@@ -61,7 +67,8 @@ pub view Whammy() {
       on.pointermove={session.drag_bar(event.id, semitones_at(event))}
       on.pointerup={session.release_bar(event.id)}
       on.pointercancel={session.drop_bar(event.id)}
-      on.contextmenu={event.prevent_default()}
+      on.lostpointercapture={session.release_bar(event.id)}
+      on.contextmenu={refuse_menu(event)}
       on.keydown={press(event)}
     >
       for cell in 0..cells.to_int_clamped() {
