@@ -1,6 +1,7 @@
-import test_tabs { BoundingBox, css, open_tab, wait }
+import test_tabs { BoundingBox, BrowserTab, becomes_true, css, open_tab, wait }
 import ./player { Audio }
-import ./visiting { NoAudio, caption, hanging_still_at, marks, shown, switched_on }
+import ./visiting { NoAudio, caption, centimeters, hanging_still_at, longest_step, marks, shown }
+import ./visiting { switched_on, watch_guitar }
 
 with test_tabs, Audio = NoAudio {}
 
@@ -73,5 +74,64 @@ test "the marks hold still during a bend, and one whose note is being bent doesn
     wait(50ms)
     expect caption(tab).starts_with("G♯4") and caption(tab).ends_with("Hz")
     expect tab.count(css(".string.is-fading")) == 0
+  }
+}
+
+const picture = css(".stage > svg")
+
+// One finger drags the guitar a little, brings it back to 0.80 m and stays still.
+fn holding_a4() -> BrowserTab {
+  tab = hanging_still_at("0.8")
+  tab.resize(1180, 820)
+  tab.finger_down(picture, 460.0, 292.0)
+  for x in [490.0, 460.0] { tab.finger_move(picture, x, 292.0) }
+  wait(500ms)
+  tab
+}
+
+fn howls_on(tab: BrowserTab, time: Duration) {
+  for _ in 0..time.ms() / 100 {
+    wait(100ms)
+    expect caption(tab) == "A4 440 Hz" and centimeters(tab) == 80
+    expect tab.count(css(".string.is-fading")) == 0
+  }
+}
+
+fn lift(tab: BrowserTab) -> List<Int> {
+  tab.set_frame_rate(60)
+  wait(100ms)
+  tab.finger_up()
+  places = watch_guitar(tab, 20)
+  tab.set_frame_rate(20)
+  places
+}
+
+test "a tape waits for the hand that's holding the guitar, and then takes it to its note" {
+  set_time_limit(120s)
+  tab = holding_a4()
+  tab.finger_down("Hold D5 at 1.79 m", 12.0, 8.0, finger: 2)
+  tab.finger_up(finger: 2)
+  howls_on(tab, 3s)
+  places = lift(tab)
+  expect places[0] == 80 and longest_step(places) <= 15
+  expect becomes_true(4500ms, () => caption(tab) == "D5 588 Hz" and centimeters(tab) == 179)
+}
+
+test "so does the Distance slider, which strikes nothing" {
+  set_time_limit(120s)
+  tab = holding_a4()
+  tab.finger_down("Distance", tab.bounding_box("Distance").width - 4.0, 12.0, finger: 2)
+  tab.finger_up(finger: 2)
+  expect shown(tab, "Distance") == "1.90 m"
+  howls_on(tab, 1s)
+
+  // With no gain, only a strike can stir the strings.
+  tab.type("Gain", "0")
+  expect becomes_true(4s, () => caption(tab).starts_with("Hush"))
+  places = lift(tab)
+  expect places[0] == 80 and longest_step(places) <= 16 and places[20] > 145
+  for _ in 0..12 {
+    expect caption(tab).starts_with("Hush")
+    wait(100ms)
   }
 }
