@@ -62,6 +62,8 @@ const rounding = 1e-9
 
 pub fn Hanging.new() -> Hanging { Hanging {} }
 
+pub fn Hanging.is_held(self) -> Bool { @hand is not none }
+
 pub fn Hanging.pose(self) -> Pose {
   Pose {
     distance: (@hook_now + @swing.offset).clamp(nearest, farthest),

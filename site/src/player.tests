@@ -1,7 +1,7 @@
 // These take the path with sound. A test's clock doesn't drive the audio thread, so the rig there
 // takes its orders and never moves on. Each string's level is then just the sum of what struck it.
 import test_tabs { BrowserTab, css, wait }
-import ./visiting { activities, levels, one_tap, playing_aloud, shown }
+import ./visiting { activities, centimeters, levels, one_tap, playing_aloud, shown }
 
 with test_tabs
 
@@ -214,4 +214,50 @@ test "a tape's tap comes only if nothing has called its journey off" {
   tab.click("Pluck string 3")
   wait(1s)
   expect levels(tab) == if detour is none { one_tap } else { [16, 16, 100, 16, 16, 16] }
+}
+
+fn point(tab: BrowserTab, x: F64) { tab.point_at(css(".stage > svg"), x, 292.0) }
+
+type Meanwhile = nothing | tremble | drag | silence | another_tape | take_hold_again
+
+test "a tape strikes nothing while the guitar is held, and then goes as if it were pressed anew" {
+  set_time_limit(5m)
+  meanwhile = each(Meanwhile.all)
+  tab = playing_aloud()
+  point(tab, 558.0)
+  tab.pointer_down()
+  point(tab, 578.0)
+  tab.press_in("Hold D5 at 0.56 m", "enter")
+  wait(500ms)
+  match meanwhile {
+    :nothing | :take_hold_again => {}
+    :tremble => for x in [580.0, 576.0, 578.0] { point(tab, x) }
+    :drag => for x in [598.0, 578.0] { point(tab, x) }
+    :silence => for key in ["escape", "o"] { tab.press(key) }
+    :another_tape => tab.press_in(css(".mark:last-child"), "enter")
+  }
+
+  // A tape would stop this pluck.
+  tab.press_in("Pluck string 3", "enter")
+  plucked: List<Int> = [16, 16, 100, 16, 16, 16]
+  wait(1200ms)
+  expect levels(tab) == plucked and centimeters(tab) == 122
+  tab.pointer_up()
+  if meanwhile == :take_hold_again {
+    tab.pointer_down()
+    point(tab, 598.0)
+  }
+
+  wait(750ms)
+  expect levels(tab) == plucked
+  wait(150ms)
+  (expected, hook) = match meanwhile {
+    :nothing | :tremble => (one_tap, "0.56 m")
+    :another_tape => (one_tap, "1.79 m")
+    :silence => (plucked, "0.56 m")
+    :drag => (plucked, "1.15 m")
+    :take_hold_again => (plucked, "0.94 m")
+  }
+
+  expect levels(tab) == expected and shown(tab, "Distance") == hook
 }

@@ -93,6 +93,14 @@ pub fn pluck(string: StringIndex) {
   if not @muted[string] { strike(:pluck(string)) }
 }
 
+// Stops the strings and taps the body, as the guitar arrives at a piece of tape.
+pub fn strike_afresh() {
+  proved require not @hanging.is_held()
+
+  strike(:palm)
+  strike(:tap)
+}
+
 pub data Orders { controls: Controls, strikes: List<Strike> }
 
 // Each strike is given out once.

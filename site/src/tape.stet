@@ -21,13 +21,13 @@ action hold_note(spot: SweetSpot) {
   if not has_arrived or session.silences != silences { return }
 
   // A howl that began elsewhere can hang on against a better one, so that's stopped by hand.
-  if session.howl?.unbent != spot.note {
-    session.strike(:palm)
-    session.strike(:tap)
-  }
+  if session.howl?.unbent != spot.note { session.strike_afresh() }
 }
 
 pub view Tape() {
+  // No tape strikes a guitar that's being held, since that function requires it.
+  claim never uses session.strike except [session.strike_afresh]
+
   <div class="tape" role="group" aria-label="Notes to hold">
     for i, spot in @spots key i { <Mark spot={spot}/> }
   </div>
