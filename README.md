@@ -162,6 +162,15 @@ hook along, and a hook that's sent elsewhere meanwhile goes only as far as the s
 - Only tested: the frames after that. A throw leaves the hand at under a meter a second, and a hook
   that was held back glides on.
 
+**No tape strikes a guitar that's being held.** The tape waits, and when the hand lets go, the guitar
+travels and arrives as if it had been pressed then. Dragging the guitar meanwhile calls the tape off,
+though a tremble of under 5 pixels doesn't, and Silence calls off its tap. A press holds the guitar
+only once it has become a drag.
+
+- Proved: a tape never asks for a strike between the guitar being taken hold of and let go.
+- Only tested: that a pointer takes hold and lets go when it should, that the tape does go on
+  afterward, and what calls it off.
+
 **A strum is nothing but plucks,** and each sounds just as a click on that string would at that
 moment. It changes no fret or mute, nor the fan. Silence ends it, even if Switch on follows at once.
 

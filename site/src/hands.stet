@@ -10,7 +10,8 @@ pub type Handle = body | hook | ring
 const tap_slack = 5.0
 const degrees_per_unit = 1.2
 
-// `anchor` is the handle's position when the press became a drag.
+// `anchor` is the handle's position when the press became a drag, and `pulled` is how far across
+// and down the pointer was when it last moved the handle.
 data Grip {
   handle: Handle,
   pointer: Int,
@@ -18,6 +19,7 @@ data Grip {
   start_y: F64,
   intent: Intent = :tap,
   anchor: F64? = none,
+  pulled: (F64, F64) = (0.0, 0.0),
 }
 
 var grip: Grip? = none
@@ -39,8 +41,12 @@ pub fn drag(event: PointerEvent) {
     return
   }
 
+  // A hand is never quite still, and that mustn't call off what the other one has asked for.
+  is_tremble = (across - held.pulled.0).hypot(down - held.pulled.1) < tap_slack
+  if is_tremble and session.hanging.is_held_back() { return }
+
   anchor = held.anchor else position_of(held.handle)
-  @grip = Grip { ..held, intent, anchor }
+  @grip = Grip { ..held, intent, anchor, pulled: (across, down) }
 
   units = across * scene.width / event.width
   match held.handle {

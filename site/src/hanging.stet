@@ -57,12 +57,20 @@ pub type Hanging {
     (@hook_now + @swing.offset - hand.at).abs() <= rounding
       and @swing.offset.abs() <= reach + rounding
   }
+  // Only a hand takes hold of it or lets it go.
+  claim every method except [hold, let_go] { @hand?.at == old @hand?.at }
 
 const rounding = 1e-9
 
 pub fn Hanging.new() -> Hanging { Hanging {} }
 
 pub fn Hanging.is_held(self) -> Bool { @hand is not none }
+
+// It has been sent somewhere since the hand that's holding it last moved.
+pub fn Hanging.is_held_back(self) -> Bool { @is_held() and (@is_steadied or @hook != @hook_now) }
+
+// It was parked while it was held, and sets off when it's let go.
+fn Hanging.is_waiting_to_park(self) -> Bool { @is_held() and @is_steadied }
 
 pub fn Hanging.pose(self) -> Pose {
   Pose {
@@ -76,7 +84,7 @@ pub fn Hanging.advance(edit self, seconds: F64, has_power: Bool) {
   require 0.0 < seconds <= 0.1
 
   glide = 1.0 - (-9.0 * seconds).exp()
-  @hook_now += (@hook - @hook_now) * glide
+  if not @is_waiting_to_park() { @hook_now += (@hook - @hook_now) * glide }
   @turn_now += (@turn - @turn_now) * glide
 
   is_blowing = @is_fan_on and has_power
@@ -105,10 +113,14 @@ fn draft(seconds: F64) -> (F64, F64) {
   )
 }
 
-// Holds the guitar at a distance. Pulling it further than it can swing drags the hook along.
+// Holds the guitar at a distance, which calls off any parking. Pulling it further than it can swing
+// drags the hook along.
 pub fn Hanging.hold(edit self, distance: F64) {
   require distance.is_finite()
 
+  claim @hand?.at == distance.clamp(nearest, farthest) and @is_held()
+
+  if @is_waiting_to_park() { @hook = @hook_now }
   hand = distance.clamp(nearest, farthest)
   @hand = Hand { at: hand, before: @hand?.before else @pose().distance }
   (@hook, @swing.offset) = strap_to(hand, @hook)

@@ -135,3 +135,20 @@ test "wherever its hook is sent while it's held, it stays, and then glides there
   expect watch(edit hanging, seconds % 3).all(distance => distance.is_near(hand, 1e-9))
   expect longest_step_from(edit hanging, hand) < way / 7.0 + 1.0 / 60.0
 }
+
+test "parked while it's held, it then travels just as if it had been parked as it was let go" (
+  before: List<Move>,
+  at: u8,
+  hook: Hook,
+) {
+  var early = at_80_centimeters()
+  handle(edit early, before)
+  early.hold(0.25 + F64(at) / 128.0)
+  var late = copy early
+  early.park(hook)
+  expect watch(edit early, 1) == watch(edit late, 1)
+  early.let_go()
+  late.let_go()
+  late.park(hook)
+  expect watch(edit early, 2) == watch(edit late, 2)
+}

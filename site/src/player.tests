@@ -256,7 +256,7 @@ test "a tape strikes nothing while the guitar is held, and then goes as if it we
     :another_tape => (one_tap, "1.79 m")
     :silence => (plucked, "0.56 m")
     :drag => (plucked, "1.15 m")
-    :take_hold_again => (plucked, "0.94 m")
+    :take_hold_again => (plucked, "{(F64(centimeters(tab)) / 100.0 - 0.35).to_fixed(2)} m")
   }
 
   expect levels(tab) == expected and shown(tab, "Distance") == hook

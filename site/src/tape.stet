@@ -16,9 +16,10 @@ action hold_note(spot: SweetSpot) {
 
   silences = session.silences
   session.park(spot.hook)
+  await until not session.hanging.is_held()
   await sleep(travel_time)
   has_arrived = @parked_at == spot.hook and session.hanging.is_steadied
-  if not has_arrived or session.silences != silences { return }
+  if not has_arrived or session.hanging.is_held() or session.silences != silences { return }
 
   // A howl that began elsewhere can hang on against a better one, so that's stopped by hand.
   if session.howl?.unbent != spot.note { session.strike_afresh() }

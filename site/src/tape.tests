@@ -97,11 +97,13 @@ fn howls_on(tab: BrowserTab, time: Duration) {
   }
 }
 
+// Where the guitar is just before the first finger lifts, and in the frames after.
 fn lift(tab: BrowserTab) -> List<Int> {
   tab.set_frame_rate(60)
   wait(100ms)
+  var places: List<Int> = [centimeters(tab)]
   tab.finger_up()
-  places = watch_guitar(tab, 20)
+  places.append(watch_guitar(tab, 20))
   tab.set_frame_rate(20)
   places
 }
