@@ -51,7 +51,18 @@ https or localhost, and without it the page says so and shows the strings anyway
   a finger strums. The rest of its row still scrolls.
 - A slide takes a twenty-fifth of a second, in which the strings are retuned every 16 samples. A
   string that's plucked as it's fretted is heard to slide too.
-- On a phone, the frets are below the strings, and are reached by scrolling down.
+- On a phone, the frets are below the strings, and are reached by scrolling down. The strings are
+  short there.
+- A second mouse button can add plucks to a strum.
+- A finger that rests on a disabled button presses it if it's enabled before the lift. So one on a
+  muted string plucks it if it's unmuted meanwhile.
+- A finger that stops the page coasting on the bar takes hold of the bar.
+- The volume follows its slider at once.
+- The keys go by the letter that they type, so some keyboard layouts lack a few.
+- If the sound fails to download, it takes a reload.
+- A faint howl can grow for some seconds while the caption says "Hush".
+- High contrast hides the neck's lines and the bar's handle, and a short window can hide the focus
+  under the header.
 
 ## The rules that it keeps
 
@@ -184,6 +195,7 @@ A pointer arrives at a string as it enters that string's row, however far it has
 The string that was pressed sounds when the pointer first reaches another, and until then it's a plain
 press. To go beyond string 1 or 6 and come back passes that string again. Letting go plucks nothing
 more, and each finger makes its own strum. A cancelled touch or the window losing focus lets go too.
+A second mouse button is the exception, as the limits say.
 
 - Proved: given the row that a pointer has moved to, the move plucks just the strings that it arrived
   at, once each and in order, with the pressed one first as the strum begins. The button's strum
@@ -234,9 +246,8 @@ rig at random to look for one. The proofs about the page itself rest on Stet's e
 a page.
 
 A page test's clock doesn't drive the audio thread. So most of them run the rig without sound, and
-those in player.tests and fingers.tests, and most in strumming.tests, send orders to an audible rig
-that never moves on. The scripts in test/ measure what the built page really plays. Nobody has yet
-judged it by ear.
+those that count strikes send orders to an audible rig that never moves on. The scripts in test/
+measure what the built page really plays. Nobody has yet judged it by ear.
 
 ## The code
 
@@ -259,5 +270,6 @@ It uses Stet's look, icons and widgets/shortcuts. It leaves out widgets/dialog, 
 would block the Silence button, and widgets/tooltips, because every control has its label showing.
 The six strings are a row of controls each and not a table of data, so there's no extra/data_table.
 The frets are the browser's own radio buttons, which have their arrow keys without widgets/list_keys.
-The bar isn't widgets/range_slider, which has two thumbs and stays where it's put.
+Neither the bar nor a slider is widgets/range_slider, which has two thumbs, stays where it's put, and
+leaves touch to the browser.
 A strum doesn't use extra/gestures, which joins several fingers into one pan or pinch.
