@@ -1,5 +1,5 @@
 import test_tabs { BrowserTab, becomes_true, css, open_tab, role, wait }
-import ./visiting { NoAudio, activities, caption, hanging_still_at, is_howling, switched_on }
+import ./page_helpers { NoAudio, activities, caption, hanging_still_at, is_howling, switched_on }
 
 with test_tabs, Audio = NoAudio {}
 

@@ -4,7 +4,7 @@ import ./amp { Gain }
 import ./guitar { Strike }
 import ./hanging { Degrees, Hanging, Hook }
 import ./pitch { Bend, Fret, StringIndex, Tuning }
-import ./playing { at, peak }
+import ./rig_helpers { at, peak }
 import ./rig { Controls, Rig }
 import ./setup { Pickup, Setup }
 import ./speakers { Volume }

@@ -1,6 +1,6 @@
 import test_tabs { BrowserTab, css, open_tab, wait }
 import ./player { Audio }
-import ./visiting { NoAudio, activities, hanging_still_at, longest_step, shown, watch_guitar }
+import ./page_helpers { NoAudio, activities, hanging_still_at, longest_step, shown, watch_guitar }
 
 with test_tabs, Audio = NoAudio {}
 

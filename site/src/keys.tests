@@ -1,6 +1,6 @@
 import test_tabs { becomes_true, css, open_tab, wait }
 import ./player { Audio }
-import ./visiting { NoAudio, activities, is_howling, shown, string_notes, switched_on }
+import ./page_helpers { NoAudio, activities, is_howling, shown, string_notes, switched_on }
 
 with test_tabs, Audio = NoAudio {}
 

@@ -1,7 +1,7 @@
 // The sound takes a moment to load here, and a test's clock stands still between its steps. So all
 // that's done straight after switching on is done while it loads.
 import test_tabs { BrowserTab, css, open_tab, wait }
-import ./visiting { activities, caption, levels, one_tap, shown, string_notes }
+import ./page_helpers { activities, caption, levels, one_tap, shown, string_notes }
 
 with test_tabs
 

@@ -1,6 +1,6 @@
 import test_tabs { BrowserTab, css, open_tab, wait }
 import ./player { Audio }
-import ./visiting { NoAudio, activities, caption, hanging_still_at, marks, string_notes }
+import ./page_helpers { NoAudio, activities, caption, hanging_still_at, marks, string_notes }
 
 with test_tabs, Audio = NoAudio {}
 

@@ -1,6 +1,6 @@
 import test_tabs { becomes_true, css, open_tab, wait }
 import ./player { Audio }
-import ./visiting { NoAudio, activities, caption, hanging_still_at, is_howling, shown }
+import ./page_helpers { NoAudio, activities, caption, hanging_still_at, is_howling, shown }
 
 with test_tabs, Audio = NoAudio {}
 

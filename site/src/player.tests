@@ -1,7 +1,7 @@
 // These take the path with sound. A test's clock doesn't drive the audio thread, so the rig there
 // takes its orders and never moves on. Each string's level is then just the sum of what struck it.
 import test_tabs { BrowserTab, css, wait }
-import ./visiting { activities, centimeters, levels, one_tap, playing_aloud, shown }
+import ./page_helpers { activities, centimeters, levels, one_tap, playing_aloud, shown }
 
 with test_tabs
 

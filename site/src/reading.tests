@@ -1,11 +1,6 @@
 import ./guitar { Strike }
-import ./playing { at, play, tapped }
+import ./rig_helpers { at, play, rate, read_after, tapped }
 import ./rig { Controls, Rig }
-
-fn read_after(edit rig: Rig, time: Duration) -> Reading {
-  _ = play(edit rig, time)
-  rig.reading() else panic("the rig is on")
-}
 
 fn activities(reading: Reading) -> Text {
   reading.strings.map(string => string.lead().activity.name).join(" ")
@@ -23,7 +18,7 @@ test "the strings that share the howl's note are the ones that feed themselves" 
 }
 
 test "a string that merely rings is fading, however loud it is" {
-  var rig = Rig(playing.rate)
+  var rig = Rig(rate)
   rig.follow(at(0.78, degrees: 90.0), [:pluck(5)])
   reading = read_after(edit rig, 100ms)
   expect activities(reading) == "still still still still still fading"
@@ -34,7 +29,7 @@ test "a string that merely rings is fading, however loud it is" {
 // sound, the page reads the rig straight after a strike, before it has played another sample.
 test "a string that has only just been struck isn't feeding itself" {
   too_quiet = Controls { ..at(0.78), gain: 1.0 }
-  var rig = Rig(playing.rate)
+  var rig = Rig(rate)
   rig.follow(too_quiet, [])
   _ = play(edit rig, 2s)
   rig.follow(too_quiet, [:tap])
@@ -78,7 +73,7 @@ test "a chord has each sounding note once, loudest first" {
 
 // The gain is too low to howl. The top string's E4 wakes the two low strings' as it dies away.
 test "a string that's only woken by another's pluck isn't feeding itself" {
-  var rig = Rig(playing.rate)
+  var rig = Rig(rate)
   rig.follow(Controls { ..at(0.62, degrees: -177.0), gain: 1.8 }, [:pluck(0)])
   reading = read_after(edit rig, 400ms)
   expect activities(reading) == "fading still still still following following"
@@ -115,7 +110,7 @@ test "with the gain a little too low to howl, no strike shows a string as feedin
   controls.gain *= 0.8
 
   for strike in List.filled_by(string_count, i => Strike.pluck(i)) + [:tap] {
-    var rig = Rig(playing.rate)
+    var rig = Rig(rate)
     rig.follow(controls, [strike])
     for _ in 0..50 { expect read_after(edit rig, 12ms).howl() is none }
   }

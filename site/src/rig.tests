@@ -1,5 +1,5 @@
 import ./air { Distance }
-import ./playing { at, peak, play, rate, strongest_hertz, tapped }
+import ./rig_helpers { at, peak, play, rate, strongest_hertz, tapped }
 
 // What's heard three seconds after a tap, by when the tap itself has died away.
 fn settled(controls: Controls) -> List<F64> {

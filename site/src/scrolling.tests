@@ -1,5 +1,5 @@
 import test_tabs { BrowserTab, css, open_tab, wait }
-import ./visiting { levels, one_tap, playing_aloud, shown }
+import ./page_helpers { levels, one_tap, playing_aloud, shown }
 
 with test_tabs
 

@@ -1,4 +1,4 @@
-import ./playing { at, play, tapped }
+import ./rig_helpers { at, play, tapped }
 import ./rig { Controls }
 import ./sweet_spots { sweet_spots }
 

@@ -1,5 +1,5 @@
 import test_tabs { BrowserTab, css, open_tab, wait }
-import ./visiting { shown }
+import ./page_helpers { shown }
 
 with test_tabs
 

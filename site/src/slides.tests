@@ -1,43 +1,28 @@
 import ./pitch { Fret, StringIndex }
-import ./playing { at, play, rate, strongest_hertz, tapped }
+import ./rig_helpers { at, howl_after, play, rate, read_after, strongest_hertz, tapped }
 import ./reading { Reading }
 import ./rig { Controls, Rig }
-
-// The page repeats its orders every 12 ms.
-fn read_after(edit rig: Rig, controls: Controls, time: Duration) -> Reading {
-  for start in 0..time.ms() by 12 {
-    rig.follow(controls, [])
-    _ = play(edit rig, Duration.from_ms(min(12, time.ms() - start)))
-  }
-
-  rig.reading() else panic("the rig is on")
-}
-
-fn howl_after(edit rig: Rig, controls: Controls, time: Duration) -> Text {
-  howl = read_after(edit rig, controls, time).howl() else return "nothing"
-  "{howl.note.name()} {howl.hertz.to_fixed(0)}"
-}
 
 test "a howl slides to a new fret with no new strike, and a muted string that's fretted stays still" {
   var controls = Controls { ..at(0.8), muted: [false, true, true, true, true, true] }
   controls.setup.frets[0] = 5
   var rig = tapped(controls)
-  expect howl_after(edit rig, controls, 2s) == "A5 880"
+  expect howl_after(edit rig, 2s, orders: controls) == "A5 880"
   controls.setup.frets[0] = 4
-  expect howl_after(edit rig, controls, 100ms) == "G♯5 831"
+  expect howl_after(edit rig, 100ms, orders: controls) == "G♯5 831"
   expect strongest_hertz(play(edit rig, 100ms)) == 830
   for fret in 0..=12 {
     controls.setup.frets[1] = fret
-    second = read_after(edit rig, controls, 200ms).strings[1].lead()
+    second = read_after(edit rig, 200ms, orders: controls).strings[1].lead()
     expect second.activity == :muted and second.level == 0.0
-    expect howl_after(edit rig, controls, 0s) == "G♯5 831"
+    expect howl_after(edit rig, 0s, orders: controls) == "G♯5 831"
   }
 }
 
 // What's named is the loudest overtone, and strings 4 and 5 are a hertz apart.
 test "a howl follows the bar, and gives way to another when it falls out of step" {
   var rig = tapped(at(0.8))
-  expect howl_after(edit rig, at(0.8), 2s) == "A4 440"
+  expect howl_after(edit rig, 2s, orders: at(0.8)) == "A4 440"
   for (bend, time, howl, hertz) in [
     (-1.0, 100ms, "G♯4 416", 415),
     (-1.0, 3s, "G♯4 416", 415),
@@ -48,7 +33,7 @@ test "a howl follows the bar, and gives way to another when it falls out of step
     (1.0, 100ms, "A♯4 467", 465),
     (1.0, 3s, "A♯4 467", 465),
   ] {
-    expect howl_after(edit rig, Controls { ..at(0.8), bend }, time) == howl
+    expect howl_after(edit rig, time, orders: Controls { ..at(0.8), bend }) == howl
     expect strongest_hertz(play(edit rig, 100ms)) == hertz
   }
 }
@@ -100,34 +85,35 @@ test "with no gain, no work raises a level, and the strings end just where new o
   works: List<(Work, u8)>,
 ) {
   var controls = Controls { ..at(0.8), gain: 0.0 }, rig = tapped(controls)
-  var before = read_after(edit rig, controls, 0s)
+  var before = read_after(edit rig, 0s, orders: controls)
   for (work, pause) in works {
     controls.work(work)
-    after = read_after(edit rig, controls, Duration.from_ms(1 + pause % 50))
+    after = read_after(edit rig, Duration.from_ms(1 + pause % 50), orders: controls)
     expect after.howl() is none
     for i, level in levels(after) { expect level <= levels(before)[i] }
     before = after
   }
 
   controls.bend = 0.0
-  _ = read_after(edit rig, controls, 40ms)
+  _ = read_after(edit rig, 40ms, orders: controls)
   rig.follow(controls, [:palm, :tap])
   var fresh = tapped(controls)
-  expect read_after(edit rig, controls, 100ms) == read_after(edit fresh, controls, 100ms)
+  expect read_after(edit rig, 100ms, orders: controls)
+    == read_after(edit fresh, 100ms, orders: controls)
 }
 
 test "a pluck with no gain only fades, however fast the bar, the frets and the capo are worked" {
   var controls = at(0.8), rig = tapped(controls)
-  expect howl_after(edit rig, controls, 2s) == "A4 440"
+  expect howl_after(edit rig, 2s, orders: controls) == "A4 440"
   controls.gain = 0.0
-  _ = read_after(edit rig, controls, 1s)
+  _ = read_after(edit rig, 1s, orders: controls)
   rig.follow(controls, [:pluck(2)])
-  var before = read_after(edit rig, controls, 0s)
+  var before = read_after(edit rig, 0s, orders: controls)
   for turn in 0..100 {
     controls.work(:bend(if turn % 2 == 0 { -12.0 } else { 2.0 }))
     controls.work(:fret(turn % 6, turn * 7 % 13))
     controls.work(:capo(turn * 5 % 13))
-    after = read_after(edit rig, controls, 12ms)
+    after = read_after(edit rig, 12ms, orders: controls)
     expect after.howl() is none and after.strings[2].overtones[0].level > 0.0
     for i, level in levels(after) { expect level <= levels(before)[i] }
     before = after

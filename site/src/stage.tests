@@ -1,6 +1,6 @@
 import test_tabs { BrowserTab, becomes_true, css, open_tab, wait }
 import ./player { Audio }
-import ./visiting { NoAudio, activities, hanging_still_at, switched_on }
+import ./page_helpers { NoAudio, activities, hanging_still_at, switched_on }
 
 with test_tabs, Audio = NoAudio {}
 

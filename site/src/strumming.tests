@@ -1,7 +1,7 @@
 import test_tabs { BrowserTab, css, open_tab, wait }
 import ./player { Audio }
-import ./visiting { NoAudio, activities, caption, hanging_still_at, is_howling, lamp_level, levels }
-import ./visiting { one_tap, playing_aloud, shown, string_notes }
+import ./page_helpers { NoAudio, activities, caption, hanging_still_at, is_howling, lamp_level }
+import ./page_helpers { levels, one_tap, playing_aloud, shown, string_notes }
 
 with test_tabs
 

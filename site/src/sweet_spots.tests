@@ -1,14 +1,9 @@
 import ./pitch { Tuning }
-import ./playing { at, play, tapped }
+import ./rig_helpers { at, howl_after, play, tapped }
 import ./rig { Controls, Rig }
 import ./setup { Pickup }
 
 const none_muted = [false; 6]
-
-fn howl_after(edit rig: Rig, time: Duration) -> Text {
-  _ = play(edit rig, time)
-  rig.reading()?.howl()?.note.name() else "nothing"
-}
 
 // Walks the real rig from each mark to the next, starting the strings afresh as the page does, and
 // lists the marks where it howls another note.
@@ -22,7 +17,7 @@ fn wrong_marks(controls: Controls) -> List<Text> {
     rig.follow(Controls { ..controls, pose: Pose { distance: spot.hook, degrees } }, [])
     _ = play(edit rig, 200ms)
     rig.follow(Controls { ..controls, pose: Pose { distance: spot.hook, degrees } }, [:palm, :tap])
-    heard = howl_after(edit rig, 4s)
+    (heard, _) = howl_after(edit rig, 4s).cut(' ')
     if heard != spot.note.name() { wrong.push("{heard} for {spot.note.name()} at {spot.hook}") }
   }
 
@@ -65,5 +60,5 @@ test "with the capo at 12, every mark is right but for one near tie" {
   setup = Setup { capo: 12 }
   expect wrong_marks(Controls { ..at(1.0), setup }) == ["A5 for E5 at 1.52"]
   var rig = tapped(Controls { ..at(1.52), setup })
-  expect howl_after(edit rig, 4s) == "E5"
+  expect howl_after(edit rig, 4s).starts_with("E5 ")
 }

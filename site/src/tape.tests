@@ -1,7 +1,9 @@
 import test_tabs { BoundingBox, BrowserTab, becomes_true, css, open_tab, wait }
 import ./player { Audio }
-import ./visiting { NoAudio, caption, centimeters, hanging_still_at, longest_step, marks, shown }
-import ./visiting { switched_on, watch_guitar }
+import ./page_helpers {
+  NoAudio, caption, centimeters, hanging_still_at, longest_step, marks, shown,
+}
+import ./page_helpers { switched_on, watch_guitar }
 
 with test_tabs, Audio = NoAudio {}
 

@@ -1,7 +1,7 @@
 import test_tabs { BoundingBox, BrowserTab, css, open_tab, wait }
 import ./player { Audio }
-import ./visiting { NoAudio, activities, caption, hanging_still_at, is_howling, marks, shown }
-import ./visiting { string_notes, switched_on }
+import ./page_helpers { NoAudio, activities, caption, hanging_still_at, is_howling, marks, shown }
+import ./page_helpers { string_notes, switched_on }
 
 with test_tabs, Audio = NoAudio {}
 

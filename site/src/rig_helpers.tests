@@ -1,6 +1,7 @@
 // Helpers for the tests that play a rig.
 import math { tau }
 import ./air { Distance, Pose }
+import ./reading { Reading }
 import ./rig { Controls, Rig }
 
 pub const rate = 12000
@@ -21,6 +22,22 @@ pub fn play(edit rig: Rig, time: Duration) -> List<F64> {
   var block = List.filled(2 * frames, F32(0.0))
   rig.fill(edit block)
   List.filled_by(frames, i => F64(block[2 * i]))
+}
+
+// Plays for a while, and repeats any orders every 12 ms, as the page does.
+pub fn read_after(edit rig: Rig, time: Duration, orders: Controls? = none) -> Reading {
+  for start in 0..time.ms() by 12 {
+    if orders is some(controls) { rig.follow(controls, []) }
+    _ = play(edit rig, Duration.from_ms(min(12, time.ms() - start)))
+  }
+
+  rig.reading() else panic("the rig is on")
+}
+
+// The howl's note and hertz, as in "A4 440".
+pub fn howl_after(edit rig: Rig, time: Duration, orders: Controls? = none) -> Text {
+  howl = read_after(edit rig, time, orders: orders).howl() else return "nothing"
+  "{howl.note.name()} {howl.hertz.to_fixed(0)}"
 }
 
 pub fn peak(sound: [F64]) -> F64 { sound.map(sample => sample.abs()).max() else 0.0 }
