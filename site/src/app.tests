@@ -1,9 +1,8 @@
 import test_tabs { BrowserTab, becomes_true, css, open_tab, role, wait }
-import ./page_helpers { NoAudio, activities, caption, hanging_still_at, is_howling, switched_on }
+import ./page_helpers { NoAudio, activities, all_still, caption, hanging_still_at, is_howling }
+import ./page_helpers { switched_on }
 
 with test_tabs, Audio = NoAudio {}
-
-const all_still: List<Text> = List.filled(6, "Still")
 
 test "nothing stirs until the amplifier is switched on" {
   tab = open_tab("/")

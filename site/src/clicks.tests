@@ -4,8 +4,8 @@ import ./amp { Gain }
 import ./guitar { Strike }
 import ./hanging { Degrees, Hanging, Hook }
 import ./pitch { Bend, Fret, StringIndex, Tuning }
-import ./rig_helpers { at, peak }
 import ./rig { Controls, Rig }
+import ./rig_helpers { at, peak }
 import ./setup { Pickup, Setup }
 import ./speakers { Volume }
 

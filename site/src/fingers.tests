@@ -1,21 +1,13 @@
 import test_tabs { BrowserTab, css, open_tab, wait }
-import ./page_helpers { levels, one_tap, playing_aloud, string_notes }
+import ./page_helpers { OtherHand, body_y, centimeters, hold_guitar, levels, one_tap, picture }
+import ./page_helpers { playing_aloud, rest, string_notes, x_at }
 
 with test_tabs
 
-const picture = css(".stage > svg")
-
-// The first finger drags the guitar from 1.15 m to 1.40 m, and stays down.
-fn hold_guitar(tab: BrowserTab) {
-  tab.finger_down(picture, 558.0, 292.0)
-  tab.finger_move(picture, 628.0, 292.0)
-}
-
 fn still_steers(tab: BrowserTab) -> Bool {
-  tab.finger_move(picture, 488.0, 292.0)
+  tab.finger_move(picture, x_at(90), body_y)
   wait(200ms)
-  meters = tab.texts(css(".ruler"))[0].first_bytes(4).to_float() else panic("it's a distance")
-  meters.is_near(0.9, 0.02)
+  centimeters(tab) is 89..=91
 }
 
 fn land(tab: BrowserTab, button: Str, finger: Int = 2) {
@@ -117,17 +109,6 @@ test "a second finger that slides off a mute mutes nothing, and the first keeps 
   expect muted_strings(tab) == [] and levels(tab) == one_tap and still_steers(tab)
 }
 
-type OtherHand = away | on_the_guitar | on_the_wall | on_a_slider
-
-fn rest(tab: BrowserTab, hand: OtherHand) {
-  match hand {
-    :away => {}
-    :on_the_guitar => hold_guitar(tab)
-    :on_the_wall => tab.finger_down(picture, 900.0, 292.0)
-    :on_a_slider => tab.finger_down("Volume", tab.bounding_box("Volume").width / 2.0, 8.0)
-  }
-}
-
 // All that can be pressed, with one tape and a few frets for them all, in an order in which each
 // press shows.
 fn buttons() -> List<Text> {
@@ -165,7 +146,7 @@ test "a finger does just what a click does, on every button and wherever the oth
   set_time_limit(10m)
   clicked = press_them_all(:away, (tab, button) => tab.click(button))
   var missed = List<Text>()
-  for hand in OtherHand.all {
+  for hand in [OtherHand.away, :on_the_guitar, :on_the_wall, :on_volume] {
     touched = press_them_all(hand, (tab, button) => touch(tab, button))
     for i, button in buttons() {
       if touched[i] == clicked[i] { continue }
@@ -182,7 +163,7 @@ test "Swing takes a second finger" {
   rest(tab, :on_the_wall)
   touch(tab, "Swing")
   wait(1s)
-  expect tab.has_text(css(".ruler"), "1.40 m")
+  expect centimeters(tab) == 140
 }
 
 test "a press counts when the finger lifts, however long it stayed and wherever it slid meanwhile" {

@@ -1,33 +1,10 @@
-import test_tabs { BrowserTab, css, open_tab, wait }
+import test_tabs { BrowserTab, css, wait }
+import ./page_helpers { NoAudio, activities, body_y, centimeters, hold_guitar, hook_y, hushed_at }
+import ./page_helpers { longest_step, opened, picture, pull, ring_y, shown, start_x, watch_guitar }
+import ./page_helpers { x_at }
 import ./player { Audio }
-import ./page_helpers { NoAudio, activities, hanging_still_at, longest_step, shown, watch_guitar }
 
 with test_tabs, Audio = NoAudio {}
-
-// The guitar starts at x = 558 in the picture, where a meter is 280 units.
-const picture = css(".stage > svg")
-
-fn distance(tab: BrowserTab) -> Text { tab.texts(css(".ruler"))[0].first_bytes(6) }
-
-fn pull(tab: BrowserTab, from_x: F64, y: F64, by: F64) {
-  tab.point_at(picture, from_x, y)
-  tab.pointer_down()
-  tab.point_at(picture, from_x + by, y)
-}
-
-fn opened() -> BrowserTab {
-  tab = open_tab("/")
-  tab.set_frame_rate(20)
-  tab
-}
-
-// On, but with no gain, so that only a tap can stir the strings.
-fn listening_for_taps() -> BrowserTab {
-  tab = hanging_still_at("1.15")
-  tab.type("Gain", "0")
-  wait(2s)
-  tab
-}
 
 fn was_tapped(tab: BrowserTab) -> Bool {
   wait(100ms)
@@ -36,19 +13,19 @@ fn was_tapped(tab: BrowserTab) -> Bool {
 
 test "the guitar stays where it's held, and swings back when it's let go" {
   tab = opened()
-  pull(tab, 558.0, 292.0, 70.0)
+  pull(tab, start_x, body_y, 70.0)
   wait(1s)
-  expect distance(tab) == "1.40 m" and shown(tab, "Distance") == "1.15 m"
+  expect centimeters(tab) == 140 and shown(tab, "Distance") == "1.15 m"
   tab.pointer_up()
   wait(2300ms)
-  expect distance(tab) == "0.99 m"
+  expect centimeters(tab) == 99
 }
 
 test "a pull past the edge of the picture stops at the end of the rail" {
   tab = opened()
-  pull(tab, 558.0, 292.0, 500.0)
+  pull(tab, start_x, body_y, 500.0)
   wait(1s)
-  expect distance(tab) == "2.25 m" and shown(tab, "Distance") == "1.90 m"
+  expect centimeters(tab) == 225 and shown(tab, "Distance") == "1.90 m"
 }
 
 test "a thrown guitar moves on smoothly from where the hand left it" {
@@ -60,15 +37,15 @@ test "a thrown guitar moves on smoothly from where the hand left it" {
   tab.type("Distance", "{F64(from) / 100.0}")
   wait(2s)
   tab.set_frame_rate(60)
-  start = 236.0 + 2.8 * F64(from)
-  if is_finger { tab.finger_down(picture, start, 292.0) } else { pull(tab, start, 292.0, 0.0) }
+  start = x_at(from)
+  if is_finger { tab.finger_down(picture, start, body_y) } else { pull(tab, start, body_y, 0.0) }
 
   // Each of a finger's moves is made of eight, so it needs fewer.
   stride = if is_finger { 5 } else { 1 }
   for frame in stride..=frames by stride {
     wait(17ms * stride)
-    x = start + 2.8 * F64((to - from) * frame / frames)
-    if is_finger { tab.finger_move(picture, x, 292.0) } else { tab.point_at(picture, x, 292.0) }
+    x = x_at(from + (to - from) * frame / frames)
+    if is_finger { tab.finger_move(picture, x, body_y) } else { tab.point_at(picture, x, body_y) }
   }
 
   if is_finger { tab.finger_up() } else { tab.pointer_up() }
@@ -79,59 +56,57 @@ test "a thrown guitar moves on smoothly from where the hand left it" {
 
 test "the hook slides, and the ring turns the guitar round to show its back" {
   tab = opened()
-  pull(tab, 558.0, 392.0, -100.0)
+  pull(tab, start_x, ring_y, -100.0)
   tab.pointer_up()
-  pull(tab, 558.0, 24.0, -140.0)
+  pull(tab, start_x, hook_y, -140.0)
   tab.pointer_up()
   expect tab.count(css(".guitar .wire")) == 6
   wait(1s)
-  expect distance(tab) == "0.65 m" and shown(tab, "Angle") == "-105°, edge on"
+  expect centimeters(tab) == 65 and shown(tab, "Angle") == "-105°, edge on"
   expect tab.count(css(".guitar .wire")) == 0
 }
 
 test "a press on the body is a tap, even with a shaky hand, but a drag isn't" {
   set_time_limit(120s)
-  tab = listening_for_taps()
-  pull(tab, 558.0, 392.0, 0.0)
+  tab = hushed_at("1.15")
+  pull(tab, start_x, ring_y, 0.0)
   tab.pointer_up()
-  pull(tab, 558.0, 292.0, 30.0)
-  tab.point_at(picture, 558.0, 292.0)
+  pull(tab, start_x, body_y, 30.0)
+  tab.point_at(picture, start_x, body_y)
   tab.pointer_up()
   expect not was_tapped(tab)
-  pull(tab, 558.0, 292.0, 2.0)
+  pull(tab, start_x, body_y, 2.0)
   tab.pointer_up()
   expect was_tapped(tab)
 }
 
 test "a touch that's interrupted lets go, and isn't a tap" {
   set_time_limit(120s)
-  tab = listening_for_taps()
-  tab.finger_down(picture, 558.0, 292.0)
+  tab = hushed_at("1.15")
+  tab.finger_down(picture, start_x, body_y)
   tab.cancel_touch()
   expect not was_tapped(tab)
-  tab.finger_down(picture, 558.0, 292.0)
-  tab.finger_move(picture, 628.0, 292.0)
+  hold_guitar(tab)
   wait(1s)
   tab.cancel_touch()
   wait(2300ms)
-  expect distance(tab) == "0.99 m"
+  expect centimeters(tab) == 99
 }
 
 test "a second finger neither takes the guitar nor drops it" {
   tab = opened()
-  tab.finger_down(picture, 558.0, 292.0)
-  tab.finger_move(picture, 628.0, 292.0)
-  tab.finger_down(picture, 558.0, 24.0, finger: 2)
+  hold_guitar(tab)
+  tab.finger_down(picture, start_x, hook_y, finger: 2)
   tab.finger_up(finger: 2)
   wait(2s)
-  expect distance(tab) == "1.40 m"
+  expect centimeters(tab) == 140
 }
 
 test "a tap while it's silenced doesn't wake it" {
   set_time_limit(120s)
-  tab = listening_for_taps()
+  tab = hushed_at("1.15")
   tab.click("Silence")
-  pull(tab, 558.0, 292.0, 0.0)
+  pull(tab, start_x, body_y, 0.0)
   tab.pointer_up()
   expect not was_tapped(tab) and tab.is_visible("Switch on")
 }
@@ -139,8 +114,7 @@ test "a tap while it's silenced doesn't wake it" {
 test "Silence takes a second finger while the first is holding the guitar" {
   tab = opened()
   tab.click("Switch on")
-  tab.finger_down(picture, 558.0, 292.0)
-  tab.finger_move(picture, 628.0, 292.0)
+  hold_guitar(tab)
   tab.finger_down("Silence", 50.0, 20.0, finger: 2)
   tab.finger_up(finger: 2)
   expect tab.is_visible("Switch on")
@@ -171,7 +145,7 @@ test "any press of Silence is enough, however hurried, and wherever the other ha
   tab = opened()
 
   // The other hand is away, on the guitar, or resting on the wall.
-  if each(none, some(558.0), some(900.0)) is some(x) { tab.finger_down(picture, x, 292.0) }
+  if each(none, some(start_x), some(900.0)) is some(x) { tab.finger_down(picture, x, body_y) }
 
   var missed = List<Text>()
   for press in Press.all {
@@ -188,25 +162,25 @@ test "any press of Silence is enough, however hurried, and wherever the other ha
 
 test "pulling the guitar straight down isn't a tap" {
   set_time_limit(120s)
-  tab = listening_for_taps()
-  tab.point_at(picture, 558.0, 292.0)
+  tab = hushed_at("1.15")
+  tab.point_at(picture, start_x, body_y)
   tab.pointer_down()
-  tab.point_at(picture, 558.0, 440.0)
+  tab.point_at(picture, start_x, 440.0)
   tab.pointer_up()
   expect not was_tapped(tab)
 }
 
 test "whichever way the hand moves, a press is a tap only if it hardly moved" {
   set_time_limit(120s)
-  tab = listening_for_taps()
+  tab = hushed_at("1.15")
   var mistaken = List<Text>()
   for pixels in [8.0, 3.0] {
     for degrees in 0..360 by 45 {
       angle = F64(degrees).to_radians()
-      tab.point_at(picture, 558.0, 292.0)
+      tab.point_at(picture, start_x, body_y)
       tab.pointer_down()
-      tab.point_at(picture, 558.0 + pixels * angle.cos(), 292.0 + pixels * angle.sin())
-      tab.point_at(picture, 558.0, 292.0)
+      tab.point_at(picture, start_x + pixels * angle.cos(), body_y + pixels * angle.sin())
+      tab.point_at(picture, start_x, body_y)
       tab.pointer_up()
       is_tapped = was_tapped(tab)
       if is_tapped != (pixels < 5.0) { mistaken.push("{pixels} pixels at {degrees}°") }

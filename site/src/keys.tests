@@ -1,6 +1,6 @@
 import test_tabs { becomes_true, css, open_tab, wait }
-import ./player { Audio }
 import ./page_helpers { NoAudio, activities, is_howling, shown, string_notes, switched_on }
+import ./player { Audio }
 
 with test_tabs, Audio = NoAudio {}
 

@@ -1,18 +1,10 @@
 // The sound takes a moment to load here, and a test's clock stands still between its steps. So all
 // that's done straight after switching on is done while it loads.
-import test_tabs { BrowserTab, css, open_tab, wait }
-import ./page_helpers { activities, caption, levels, one_tap, shown, string_notes }
+import test_tabs { BrowserTab, css, wait }
+import ./page_helpers { activities, body_y, caption, levels, one_tap, picture, row, shown, start_x }
+import ./page_helpers { string_notes, switched_on }
 
 with test_tabs
-
-fn loading() -> BrowserTab {
-  tab = open_tab("/")
-  tab.set_frame_rate(20)
-  tab.click("Switch on")
-  tab
-}
-
-fn row(string: Int) -> Text { css(".string:nth-child({string})") }
 
 type Play = tap_key | strum_key | tap_button | strum_button | body | string | stroke | off_and_on
 
@@ -27,7 +19,7 @@ fn play(tab: BrowserTab, what: Play) {
     }
     :tap_button => (css(".actions"), 20.0, 20.0)
     :strum_button => (css(".actions"), 90.0, 20.0)
-    :body => (css(".stage > svg"), 558.0, 292.0)
+    :body => (picture, start_x, body_y)
     :string | :stroke => (row(6), 150.0, 17.0)
   }
 
@@ -41,7 +33,7 @@ test "whatever is played while the sound loads, it starts with one tap, and can 
   set_time_limit(5m)
   var faults = List<Text>()
   for what in Play.all {
-    tab = loading()
+    tab = switched_on()
     for _ in 0..2 { play(tab, what) }
     wait(400ms)
     if levels(tab) != one_tap { faults.push("{what.name} was saved up") }
@@ -54,7 +46,7 @@ test "whatever is played while the sound loads, it starts with one tap, and can 
 }
 
 test "it says that it's loading, with Tap, Strum and the strings disabled, and keeps the settings" {
-  tab = loading()
+  tab = switched_on()
   dead = ["Tap", "Strum", "Pluck string 1"]
   expect caption(tab) == "Wait The sound is loading." and dead.all(it => tab.is_disabled(it))
   for button in ["Mute string 4", "DADGAD"] { tab.click(button) }
@@ -66,7 +58,7 @@ test "it says that it's loading, with Tap, Strum and the strings disabled, and k
 }
 
 test "Silence while it loads leaves it off, and it then starts with one tap" {
-  tab = loading()
+  tab = switched_on()
   tab.click("Mute string 4")
   tab.press("escape")
   wait(500ms)
@@ -76,7 +68,7 @@ test "Silence while it loads leaves it off, and it then starts with one tap" {
 }
 
 test "a pointer that lands on the strings while it loads has to be pressed anew" {
-  tab = loading()
+  tab = switched_on()
   tab.point_at(row(6), 150.0, 17.0)
   tab.pointer_down()
   wait(100ms)

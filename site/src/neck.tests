@@ -1,6 +1,6 @@
 import test_tabs { BrowserTab, css, open_tab, wait }
-import ./player { Audio }
 import ./page_helpers { NoAudio, activities, caption, hanging_still_at, marks, string_notes }
+import ./player { Audio }
 
 with test_tabs, Audio = NoAudio {}
 

@@ -1,6 +1,7 @@
 import test_tabs { becomes_true, css, open_tab, wait }
+import ./page_helpers { NoAudio, activities, caption, centimeters, hanging_still_at, is_howling }
+import ./page_helpers { shown }
 import ./player { Audio }
-import ./page_helpers { NoAudio, activities, caption, hanging_still_at, is_howling, shown }
 
 with test_tabs, Audio = NoAudio {}
 
@@ -76,5 +77,5 @@ test "Swing works while the amplifier is off, but Tap waits for it" {
   expect tab.is_disabled("Tap") and tab.is_visible("1.15 m, so 3.4 ms late")
   tab.click("Swing")
   wait(1s)
-  expect tab.has_text(css(".ruler"), "1.40 m") and not is_howling(tab)
+  expect centimeters(tab) == 140 and not is_howling(tab)
 }

@@ -1,7 +1,8 @@
 // These take the path with sound. A test's clock doesn't drive the audio thread, so the rig there
 // takes its orders and never moves on. Each string's level is then just the sum of what struck it.
 import test_tabs { BrowserTab, css, wait }
-import ./page_helpers { activities, centimeters, levels, one_tap, playing_aloud, shown }
+import ./page_helpers { activities, all_still, body_y, centimeters, levels, one_tap, picture }
+import ./page_helpers { playing_aloud, pull, shown, start_x }
 
 with test_tabs
 
@@ -136,7 +137,7 @@ test "Silence, Escape and hiding the tab each leave nothing in the rig" {
   tab.show()
   tab.press("t")
   wait(1s)
-  expect activities(tab) == List<Text>.filled(6, "Still")
+  expect activities(tab) == all_still
   tab.click("Switch on")
   expect levels(tab) == one_tap
 }
@@ -204,9 +205,7 @@ test "a tape's tap comes only if nothing has called its journey off" {
     }
     some(:key(key)) => tab.press(key)
     some(:drag) => {
-      tab.point_at(css(".stage > svg"), 558.0, 292.0)
-      tab.pointer_down()
-      tab.point_at(css(".stage > svg"), 628.0, 292.0)
+      pull(tab, start_x, body_y, 70.0)
       tab.pointer_up()
     }
   }
@@ -216,23 +215,19 @@ test "a tape's tap comes only if nothing has called its journey off" {
   expect levels(tab) == if detour is none { one_tap } else { [16, 16, 100, 16, 16, 16] }
 }
 
-fn point(tab: BrowserTab, x: F64) { tab.point_at(css(".stage > svg"), x, 292.0) }
-
 type Meanwhile = nothing | tremble | drag | silence | another_tape | take_hold_again
 
 test "a tape strikes nothing while the guitar is held, and then goes as if it were pressed anew" {
   set_time_limit(5m)
   meanwhile = each(Meanwhile.all)
   tab = playing_aloud()
-  point(tab, 558.0)
-  tab.pointer_down()
-  point(tab, 578.0)
+  pull(tab, start_x, body_y, 20.0)
   tab.press_in("Hold D5 at 0.56 m", "enter")
   wait(500ms)
   match meanwhile {
     :nothing | :take_hold_again => {}
-    :tremble => for x in [580.0, 576.0, 578.0] { point(tab, x) }
-    :drag => for x in [598.0, 578.0] { point(tab, x) }
+    :tremble => for by in [22.0, 18.0, 20.0] { tab.point_at(picture, start_x + by, body_y) }
+    :drag => for by in [40.0, 20.0] { tab.point_at(picture, start_x + by, body_y) }
     :silence => for key in ["escape", "o"] { tab.press(key) }
     :another_tape => tab.press_in(css(".mark:last-child"), "enter")
   }
@@ -245,7 +240,7 @@ test "a tape strikes nothing while the guitar is held, and then goes as if it we
   tab.pointer_up()
   if meanwhile == :take_hold_again {
     tab.pointer_down()
-    point(tab, 598.0)
+    tab.point_at(picture, start_x + 40.0, body_y)
   }
 
   wait(750ms)

@@ -1,6 +1,6 @@
 import ./guitar { Strike }
-import ./rig_helpers { at, play, rate, read_after, tapped }
 import ./rig { Controls, Rig }
+import ./rig_helpers { at, play, rate, read_after, tapped }
 
 fn activities(reading: Reading) -> Text {
   reading.strings.map(string => string.lead().activity.name).join(" ")

@@ -1,5 +1,6 @@
-import test_tabs { BrowserTab, css, open_tab, wait }
-import ./page_helpers { levels, one_tap, playing_aloud, shown }
+import test_tabs { BrowserTab, css, wait }
+import ./page_helpers { body_y, hook_y, levels, one_tap, picture, playing_aloud, ring_y, shown }
+import ./page_helpers { x_at }
 
 with test_tabs
 
@@ -50,17 +51,15 @@ test "a scroll that starts on a slider or its thumb leaves it as it was, all the
   }
 }
 
-const picture = css(".stage > svg")
-
 // One of each kind of thing that a scroll can start on, with a point of it.
-table Start | target: Str              | x: F64 | y: F64 {
-  guitar    | picture                  | 460.0  | 292.0
-  hook      | picture                  | 460.0  | 24.0
-  ring      | picture                  | 460.0  | 392.0
-  tape      | css(".mark:first-child") | 15.0   | 12.0
-  fret      | "String 3 at fret 7"     | 15.0   | 12.0
-  button    | "Tap"                    | 15.0   | 12.0
-  slider    | "Volume"                 | 280.0  | 8.0
+table Start | target: Str              | x: F64   | y: F64 {
+  guitar    | picture                  | x_at(80) | body_y
+  hook      | picture                  | x_at(80) | hook_y
+  ring      | picture                  | x_at(80) | ring_y
+  tape      | css(".mark:first-child") | 15.0     | 12.0
+  fret      | "String 3 at fret 7"     | 15.0     | 12.0
+  button    | "Tap"                    | 15.0     | 12.0
+  slider    | "Volume"                 | 280.0    | 8.0
 }
 
 // A swipe's corners, in pixels across and up from where the finger landed.

@@ -1,5 +1,5 @@
-import ./rig_helpers { at, play, tapped }
 import ./rig { Controls }
+import ./rig_helpers { at, play, tapped }
 import ./sweet_spots { sweet_spots }
 
 fn spelled(setup: Setup) -> Text { List.filled_by(6, i => setup.note(i, 0).name()).join(" ") }

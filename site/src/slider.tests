@@ -1,9 +1,7 @@
 import test_tabs { BrowserTab, css, open_tab, wait }
-import ./page_helpers { shown }
+import ./page_helpers { OtherHand, body_y, centimeters, opened, picture, rest, shown, x_at }
 
 with test_tabs
-
-const picture = css(".stage > svg")
 
 fn along(tab: BrowserTab, slider: Str, share: F64) -> F64 { tab.bounding_box(slider).width * share }
 
@@ -12,25 +10,12 @@ fn tap_at(tab: BrowserTab, slider: Str, share: F64) {
   tab.finger_up(finger: 2)
 }
 
-type OtherHand = away | on_the_guitar | on_the_wall | on_a_button | on_a_slider
-
 test "a finger taps a slider or drags along it, wherever the other hand is, and nothing scrolls" {
   set_time_limit(120s)
-  hand = each(OtherHand.all)
-  tab = open_tab("/")
-  tab.set_frame_rate(20)
+  hand = each(OtherHand.away, :on_the_guitar, :on_the_wall, :on_a_button, :on_gain)
+  tab = opened()
   if hand == :away { tab.resize(390, 750) } else { tab.resize(1180, 820) }
-  match hand {
-    :away => {}
-    :on_the_guitar => {
-      tab.finger_down(picture, 558.0, 292.0)
-      tab.finger_move(picture, 628.0, 292.0)
-    }
-    :on_the_wall => tab.finger_down(picture, 900.0, 292.0)
-    :on_a_button => tab.finger_down("Open G", 15.0, 12.0)
-    :on_a_slider => tab.finger_down("Gain", 15.0, 12.0)
-  }
-
+  rest(tab, hand)
   tab.hover("Volume")  // This brings it into view.
   top = tab.bounding_box(css("main")).y
   tap_at(tab, "Volume", 0.5)
@@ -46,9 +31,9 @@ test "a finger taps a slider or drags along it, wherever the other hand is, and 
   expect shown(tab, "Volume") == "0%" and tab.value("Volume") == "0" and shown(tab, "Gain") == "7.0"
   expect tab.bounding_box(css("main")).y == top
   if hand == :on_the_guitar {
-    tab.finger_move(picture, 488.0, 292.0)
+    tab.finger_move(picture, x_at(90), body_y)
     wait(200ms)
-    expect tab.has_text(css(".ruler"), "0.90 m")
+    expect centimeters(tab) == 90
   }
 }
 
@@ -98,8 +83,7 @@ test "once the page is still, the finger that scrolled it doesn't stop another f
 
 test "after any kind of touch, the thumb follows the other controls and the mouse" {
   set_time_limit(120s)
-  tab = open_tab("/")
-  tab.set_frame_rate(20)
+  tab = opened()
   tab.resize(390, 750)
   for (across, down) in [(0.0, 0.0), (-80.0, 0.0), (0.0, -80.0)] {
     tab.type("Distance", "1")

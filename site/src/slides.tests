@@ -1,7 +1,7 @@
 import ./pitch { Fret, StringIndex }
-import ./rig_helpers { at, howl_after, play, rate, read_after, strongest_hertz, tapped }
 import ./reading { Reading }
 import ./rig { Controls, Rig }
+import ./rig_helpers { at, howl_after, play, rate, read_after, strongest_hertz, tapped }
 
 test "a howl slides to a new fret with no new strike, and a muted string that's fretted stays still" {
   var controls = Controls { ..at(0.8), muted: [false, true, true, true, true, true] }

@@ -1,6 +1,6 @@
 import test_tabs { BrowserTab, becomes_true, css, open_tab, wait }
+import ./page_helpers { NoAudio, activities, body_y, hanging_still_at, start_x, switched_on }
 import ./player { Audio }
-import ./page_helpers { NoAudio, activities, hanging_still_at, switched_on }
 
 with test_tabs, Audio = NoAudio {}
 
@@ -39,7 +39,8 @@ test "with every string muted, no sound is drawn and the caption says so" {
 test "the guitar hangs still until there's power for the fan" {
   tab = open_tab("/")
   wait(1s)
-  expect tab.attribute(css(".guitar"), "transform") == "translate(558.0 292.0) rotate(0.00)"
+  at_start = "translate({start_x.to_fixed(1)} {body_y.to_fixed(1)}) rotate(0.00)"
+  expect tab.attribute(css(".guitar"), "transform") == at_start
 }
 
 // The heights of a path's points, from a path such as "M0 0L0.0 1.5L10.0 2.5".

@@ -1,11 +1,10 @@
 import test_tabs { BrowserTab, css, open_tab, wait }
+import ./page_helpers { NoAudio, activities, all_still, body_y, caption, hushed_at, is_howling }
+import ./page_helpers { lamp_level, levels, one_tap, picture, playing_aloud, row, shown, start_x }
+import ./page_helpers { string_notes }
 import ./player { Audio }
-import ./page_helpers { NoAudio, activities, caption, hanging_still_at, is_howling, lamp_level }
-import ./page_helpers { levels, one_tap, playing_aloud, shown, string_notes }
 
 with test_tabs
-
-const all_still: List<Text> = List.filled(6, "Still")
 
 // Follows the plucks that reach an audible rig. That never moves on, so each pluck leaves another
 // 0.1125 in its string's last lamp, which is enough to count eight.
@@ -33,14 +32,6 @@ fn Tally.turns(edit self, count: Int) -> List<List<Int>> {
   }
 
   turns
-}
-
-fn at_rest(meters: Str) -> BrowserTab {
-  tab = hanging_still_at(meters)
-  tab.type("Gain", "0")
-  wait(2s)
-  expect activities(tab) == all_still
-  tab
 }
 
 test "Strum plucks from string 6 to string 1, 60 ms apart, and a held R does so once" {
@@ -119,7 +110,7 @@ test "a silence ends the button's strum, and one that's asked for during a silen
 
 test "with no gain, a strum leaves six strings fading, and soon still" with Audio = NoAudio {} {
   set_time_limit(120s)
-  tab = at_rest("0.8")
+  tab = hushed_at("0.8")
   tab.click("Strum")
   for _ in 0..7 {
     wait(50ms)
@@ -151,7 +142,7 @@ fn notes_stirred(tab: BrowserTab) -> Text {
 
 test "a strummed C chord sounds its five notes, and then C5 howls" with Audio = NoAudio {} {
   set_time_limit(120s)
-  tab = at_rest("0.61")
+  tab = hushed_at("0.61")
   for (string, fret) in [(2, 1), (4, 2), (5, 3)] { tab.click("String {string} at fret {fret}") }
   tab.click("Mute string 6")
   wait(100ms)
@@ -166,7 +157,7 @@ test "a strummed C chord sounds its five notes, and then C5 howls" with Audio = 
 
 test "R strums under a held Z, and the bar by itself stirs nothing" with Audio = NoAudio {} {
   set_time_limit(120s)
-  tab = at_rest("0.8")
+  tab = hushed_at("0.8")
   bar = "Whammy bar"
   tab.key_down("z")
   wait(1200ms)
@@ -193,10 +184,6 @@ fn Tally.latest(edit self) -> List<Int> {
   wait(40ms)
   @news()
 }
-
-// A step can't aim at a disabled button, so these aim at a string's row. That has its mute at
-// x = 40, its button from 82 to at least 210, and the string itself at y = 17.
-fn row(string: Int) -> Text { css(".string:nth-child({string})") }
 
 type Pointer = mouse | finger
 
@@ -362,7 +349,7 @@ test "on a tablet, both kinds work while the other hand keeps the guitar or the 
   top = tab.bounding_box(row(1)).y
   half_way = tab.bounding_box("Whammy bar").width / 2.0
   (held, x, y, readout, expected) = each(
-    (css(".stage > svg"), 558.0, 292.0, ".ruler", "0.9"),
+    (picture, start_x, body_y, ".ruler", "0.9"),
     ("Whammy bar", half_way + 70.0, 15.0, ".bend", "−5.0"),
   )
   tab.finger_down(held, x, y)

@@ -1,6 +1,6 @@
 import ./pitch { Tuning }
-import ./rig_helpers { at, howl_after, play, tapped }
 import ./rig { Controls, Rig }
+import ./rig_helpers { at, howl_after, play, tapped }
 import ./setup { Pickup }
 
 const none_muted = [false; 6]

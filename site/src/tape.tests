@@ -1,9 +1,7 @@
-import test_tabs { BoundingBox, BrowserTab, becomes_true, css, open_tab, wait }
+import test_tabs { BrowserTab, becomes_true, css, open_tab, wait }
+import ./page_helpers { NoAudio, body_y, caption, centimeters, hanging_still_at, longest_step }
+import ./page_helpers { marks, middle, opened, picture, shown, switched_on, watch_guitar, x_at }
 import ./player { Audio }
-import ./page_helpers {
-  NoAudio, caption, centimeters, hanging_still_at, longest_step, marks, shown,
-}
-import ./page_helpers { switched_on, watch_guitar }
 
 with test_tabs, Audio = NoAudio {}
 
@@ -15,7 +13,7 @@ test "a mark stops the fan and the swinging, and holds its note" {
   wait(3s)
   expect tab.name_of(css(".mark[aria-current=true]")) == "Hold D5 at 0.56 m"
   expect tab.attribute("Fan", "aria-pressed") == "false" and shown(tab, "Distance") == "0.56 m"
-  expect caption(tab) == "D5 588 Hz" and tab.has_text(css(".ruler"), "0.56 m")
+  expect caption(tab) == "D5 588 Hz" and centimeters(tab) == 56
 }
 
 // At this mark, an E4 that has already begun would go on.
@@ -51,11 +49,8 @@ test "the marks follow the mutes, the angle and the gain" {
   expect tab.count(css(".mark")) == 0
 }
 
-fn middle(box: BoundingBox) -> F64 { box.x + box.width / 2.0 }
-
 test "a mark lies under the place where it takes the guitar" {
-  tab = open_tab("/")
-  tab.set_frame_rate(20)
+  tab = opened()
   mark = css(".mark:last-child")
   tab.click(mark)
   wait(2s)
@@ -79,14 +74,12 @@ test "the marks hold still during a bend, and one whose note is being bent doesn
   }
 }
 
-const picture = css(".stage > svg")
-
 // One finger drags the guitar a little, brings it back to 0.80 m and stays still.
 fn holding_a4() -> BrowserTab {
   tab = hanging_still_at("0.8")
   tab.resize(1180, 820)
-  tab.finger_down(picture, 460.0, 292.0)
-  for x in [490.0, 460.0] { tab.finger_move(picture, x, 292.0) }
+  tab.finger_down(picture, x_at(80), body_y)
+  for x in [x_at(80) + 30.0, x_at(80)] { tab.finger_move(picture, x, body_y) }
   wait(500ms)
   tab
 }

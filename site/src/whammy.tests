@@ -1,7 +1,8 @@
-import test_tabs { BoundingBox, BrowserTab, css, open_tab, wait }
+import test_tabs { BrowserTab, css, open_tab, wait }
+import ./page_helpers { NoAudio, activities, all_still, body_y, caption, centimeters }
+import ./page_helpers { hanging_still_at, is_howling, marks, middle, picture, shown, start_x }
+import ./page_helpers { string_notes, switched_on, x_at }
 import ./player { Audio }
-import ./page_helpers { NoAudio, activities, caption, hanging_still_at, is_howling, marks, shown }
-import ./page_helpers { string_notes, switched_on }
 
 with test_tabs, Audio = NoAudio {}
 
@@ -14,7 +15,7 @@ fn x_of(tab: BrowserTab, semitones: F64) -> F64 {
 
 fn point(tab: BrowserTab, semitones: F64) { tab.point_at(slider, x_of(tab, semitones), 15.0) }
 
-fn pull(tab: BrowserTab, semitones: F64) {
+fn pull_to(tab: BrowserTab, semitones: F64) {
   point(tab, 0.0)
   tab.pointer_down()
   point(tab, semitones)
@@ -31,13 +32,11 @@ fn bend(tab: BrowserTab) -> Text {
   Text(shown(tab, slider).strip_suffix(" semitones") else panic("it's in semitones"))
 }
 
-fn middle(box: BoundingBox) -> F64 { box.x + box.width / 2.0 }
-
 test "the howl follows a drag of the bar, and comes back when it's let go" {
   set_time_limit(120s)
   tab = hanging_still_at("0.8")
   at_rest = marks(tab)
-  pull(tab, -1.0)
+  pull_to(tab, -1.0)
   wait(100ms)
   expect bend(tab) == "−1.0" and caption(tab) == "G♯4 416 Hz"
   point(tab, -2.0)
@@ -49,7 +48,7 @@ test "the howl follows a drag of the bar, and comes back when it's let go" {
   tab.pointer_up()
   wait(3s)
   expect bend(tab) == "0.0" and caption(tab) == "A4 440 Hz"
-  pull(tab, 1.0)
+  pull_to(tab, 1.0)
   wait(100ms)
   expect bend(tab) == "+1.0" and caption(tab).starts_with("A♯4")
 }
@@ -75,7 +74,7 @@ test "the handle stays under the pointer as far as its stops, and a press on it 
 test "the keys do nothing while a pointer holds it, and the arrows work while it has the focus" {
   set_time_limit(120s)
   tab = switched_on()
-  pull(tab, -3.0)
+  pull_to(tab, -3.0)
   for key in ["z", "x", "left"] {
     tab.key_down(key)
     wait(200ms)
@@ -107,7 +106,7 @@ test "a cancelled touch lets go of it, and the strings are in tune in a quarter 
 
 test "it's dead while the sound is off, and a pointer that's still down has to take it afresh" {
   tab = if each(true, false) { switched_on() } else { open_tab("/") }
-  pull(tab, -5.0)
+  pull_to(tab, -5.0)
   expect bend(tab) == if tab.is_visible("Switch on") { "0.0" } else { "−5.0" }
   tab.press("escape")
   expect bend(tab) == "0.0" and tab.attribute(slider, "aria-disabled") == "true"
@@ -116,7 +115,7 @@ test "it's dead while the sound is off, and a pointer that's still down has to t
   wait(200ms)
   expect bend(tab) == "0.0" and tab.attribute(slider, "aria-disabled") == "false"
   tab.pointer_up()
-  pull(tab, -6.0)
+  pull_to(tab, -6.0)
   expect bend(tab) == "−6.0"
 }
 
@@ -130,22 +129,19 @@ test "on a tablet, one finger steers the guitar and then frets, while another ke
   tab.click("Switch on")
   wait(2s)
   tab.scroll_by(css(".stage"), 0.0, -2000.0)
-  picture = css(".stage > svg")
   top = tab.bounding_box(picture).y
-  tab.finger_down(picture, 558.0, 292.0)
+  tab.finger_down(picture, start_x, body_y)
   tab.finger_down(slider, x_of(tab, 0.0), 15.0, finger: 2)
-  tab.finger_move(picture, 628.0, 292.0)
+  tab.finger_move(picture, x_at(140), body_y)
   tab.finger_move(slider, x_of(tab, -2.0), -80.0, finger: 2)
-  tab.finger_move(picture, 488.0, 200.0)
+  tab.finger_move(picture, x_at(90), 200.0)
   wait(200ms)
-  meters = tab.texts(css(".ruler"))[0].first_bytes(4).to_float() else panic("it's a distance")
-  expect meters.is_near(0.9, 0.02) and bend(tab) == "−2.0" and tab.bounding_box(picture).y == top
+  expect centimeters(tab) is 89..=91 and bend(tab) == "−2.0" and tab.bounding_box(picture).y == top
   tab.finger_up()
   tab.finger_down("String 3 at fret 7", 10.0, 10.0)
   tab.finger_up()
   wait(300ms)
-  expect string_notes(tab) == "D4 A3 C4 C3 G2 D2"
-    and activities(tab) == List<Text>.filled(6, "Still")
+  expect string_notes(tab) == "D4 A3 C4 C3 G2 D2" and activities(tab) == all_still
   tab.finger_up(finger: 2)
   wait(250ms)
   expect string_notes(tab) == "E4 B3 D4 D3 A2 E2"
