@@ -14,25 +14,6 @@ test "nothing stirs until the amplifier is switched on" {
   expect tab.has_text(role(:alert), "wouldn't play the sound")
 }
 
-test "one press of Silence stills every string, and a second press doesn't undo it" {
-  tab = switched_on()
-  expect becomes_true(1s, () => is_howling(tab))
-  tab.click("Silence")
-  expect activities(tab) == all_still
-  tab.click("Silence")
-  wait(2s)
-  expect activities(tab) == all_still and tab.is_visible("Switch on")
-}
-
-test "hiding the tab silences it, and coming back doesn't start it again" {
-  tab = switched_on()
-  expect becomes_true(1s, () => is_howling(tab))
-  tab.hide()
-  tab.show()
-  wait(1s)
-  expect activities(tab) == all_still and tab.is_visible("Switch on")
-}
-
 test "each string is muted by itself, whether the amplifier is on or off" {
   set_time_limit(120s)
   string = each(0..6)

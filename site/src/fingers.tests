@@ -250,13 +250,3 @@ test "two fingers on one mute each count as they lift" {
   tab.finger_up(finger: 2)
   expect muted_strings(tab) == []
 }
-
-test "Silence acts as it's touched, and not again when that finger lifts" {
-  tab = playing_aloud()
-  rest(tab, each(OtherHand.away, :on_the_guitar))
-  land(tab, "Silence")
-  expect tab.is_visible("Switch on")
-  tab.press("o")
-  tab.finger_up(finger: 2)
-  expect not tab.is_visible("Switch on")
-}

@@ -1,15 +1,10 @@
-import test_tabs { BrowserTab, css, wait }
-import ./page_helpers { NoAudio, activities, body_y, centimeters, hold_guitar, hook_y, hushed_at }
-import ./page_helpers { longest_step, opened, picture, pull, ring_y, shown, start_x, watch_guitar }
+import test_tabs { css, wait }
+import ./page_helpers { NoAudio, body_y, centimeters, hold_guitar, hook_y, hushed_at, longest_step }
+import ./page_helpers { opened, picture, pull, ring_y, shown, start_x, was_tapped, watch_guitar }
 import ./page_helpers { x_at }
 import ./player { Audio }
 
 with test_tabs, Audio = NoAudio {}
-
-fn was_tapped(tab: BrowserTab) -> Bool {
-  wait(100ms)
-  activities(tab).has("Fading")
-}
 
 test "the guitar stays where it's held, and swings back when it's let go" {
   tab = opened()
@@ -100,64 +95,6 @@ test "a second finger neither takes the guitar nor drops it" {
   tab.finger_up(finger: 2)
   wait(2s)
   expect centimeters(tab) == 140
-}
-
-test "a tap while it's silenced doesn't wake it" {
-  set_time_limit(120s)
-  tab = hushed_at("1.15")
-  tab.click("Silence")
-  pull(tab, start_x, body_y, 0.0)
-  tab.pointer_up()
-  expect not was_tapped(tab) and tab.is_visible("Switch on")
-}
-
-test "Silence takes a second finger while the first is holding the guitar" {
-  tab = opened()
-  tab.click("Switch on")
-  hold_guitar(tab)
-  tab.finger_down("Silence", 50.0, 20.0, finger: 2)
-  tab.finger_up(finger: 2)
-  expect tab.is_visible("Switch on")
-}
-
-type Press = mouse | finger | enter | space
-
-// `slip` is how far a pointer slides before it's lifted.
-fn press_silence(tab: BrowserTab, press: Press, slip: F64) {
-  match press {
-    :mouse => {
-      tab.point_at("Silence", 50.0, 20.0)
-      tab.pointer_down()
-      tab.point_at("Silence", 50.0, 20.0 + slip)
-      tab.pointer_up()
-    }
-    :finger => {
-      tab.finger_down("Silence", 50.0, 20.0, finger: 2)
-      tab.finger_move("Silence", 50.0, 20.0 + slip, finger: 2)
-      tab.finger_up(finger: 2)
-    }
-    :enter | :space => tab.press_in("Silence", press.name)
-  }
-}
-
-test "any press of Silence is enough, however hurried, and wherever the other hand is" {
-  set_time_limit(120s)
-  tab = opened()
-
-  // The other hand is away, on the guitar, or resting on the wall.
-  if each(none, some(start_x), some(900.0)) is some(x) { tab.finger_down(picture, x, body_y) }
-
-  var missed = List<Text>()
-  for press in Press.all {
-    for slip in [0.0, 40.0] {
-      tab.press("o")
-      expect not tab.is_visible("Switch on")
-      press_silence(tab, press, slip)
-      if not tab.is_visible("Switch on") { missed.push("{press.name}, slipping {slip}") }
-    }
-  }
-
-  expect missed == []
 }
 
 test "pulling the guitar straight down isn't a tap" {

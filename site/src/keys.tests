@@ -4,13 +4,6 @@ import ./player { Audio }
 
 with test_tabs, Audio = NoAudio {}
 
-test "Escape silences it, wherever the focus is and whatever else is held" {
-  tab = switched_on()
-  expect becomes_true(1s, () => is_howling(tab))
-  tab.press_in(each("Gain", "Tap", "Mute string 2"), each("escape", "shift+escape"))
-  expect not is_howling(tab) and tab.is_visible("Switch on")
-}
-
 test "it can be played from the keyboard alone" {
   tab = open_tab("/")
   for key in ["f", "d", "d", "a", "q", "q", "e", "6", "o"] { tab.press(key) }

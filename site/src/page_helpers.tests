@@ -9,6 +9,13 @@ pub NoAudio is Audio {
   fn is_supported(self) -> Bool { false }
 }
 
+// This gives one test the browser's sound back, in a file whose others have none.
+pub data RealAudio {}
+
+pub RealAudio is Audio {
+  fn is_supported(self) -> Bool { true }
+}
+
 // With few frames, so that waiting is cheap.
 pub fn opened() -> BrowserTab {
   tab = open_tab("/")
@@ -52,8 +59,23 @@ pub fn hushed_at(meters: Str) -> BrowserTab {
   tab
 }
 
+pub type Stop = button | escape | hiding
+
+pub fn stop(tab: BrowserTab, how: Stop) {
+  match how {
+    :button => tab.click("Silence")
+    :escape => tab.press("escape")
+    :hiding => tab.hide()
+  }
+}
+
 pub fn activities(tab: BrowserTab) -> List<Text> { tab.texts(css(".activity")) }
 pub const all_still: List<Text> = List.filled(6, "Still")
+
+pub fn was_tapped(tab: BrowserTab) -> Bool {
+  wait(100ms)
+  activities(tab).has("Fading")
+}
 
 pub fn string_notes(tab: BrowserTab) -> Text { tab.texts(css(".mute")).join(" ") }
 pub fn is_howling(tab: BrowserTab) -> Bool { tab.count(css(".string.is-feeding")) > 0 }

@@ -1,6 +1,7 @@
 import test_tabs { BrowserTab, becomes_true, css, open_tab, wait }
-import ./page_helpers { NoAudio, body_y, caption, centimeters, hanging_still_at, longest_step }
-import ./page_helpers { marks, middle, opened, picture, shown, switched_on, watch_guitar, x_at }
+import ./page_helpers { NoAudio, RealAudio, Stop, body_y, caption, centimeters, hanging_still_at }
+import ./page_helpers { levels, longest_step, marks, middle, one_tap, opened, picture }
+import ./page_helpers { playing_aloud, pull, shown, start_x, stop, switched_on, watch_guitar, x_at }
 import ./player { Audio }
 
 with test_tabs, Audio = NoAudio {}
@@ -131,4 +132,91 @@ test "so does the Distance slider, which strikes nothing" {
     expect caption(tab).starts_with("Hush")
     wait(100ms)
   }
+}
+
+test "a tape that was clicked before a silence strikes nothing after it" with Audio = RealAudio {} {
+  tab = playing_aloud()
+  tab.click(css(".mark:first-child"))
+  tab.press("escape")
+  tab.press("o")
+  tab.click("Pluck string 3")
+  wait(1s)
+  expect levels(tab) == [16, 16, 100, 16, 16, 16]
+}
+
+type Detour = stop(Stop) | key(Text) | drag
+
+test "a tape's tap comes only if nothing has called its journey off" with Audio = RealAudio {} {
+  set_time_limit(120s)
+  detour: Detour? = each(
+    none,
+    some(Detour.stop(:button)),
+    some(Detour.stop(:hiding)),
+    some(Detour.key("s")),
+    some(Detour.key("f")),
+    some(Detour.key("d")),
+    some(Detour.drag),
+  )
+  tab = playing_aloud()
+  tab.click(css(".mark:nth-child(5)"))  // This one is nearly under the guitar.
+  match detour {
+    none => {}
+    some(:stop(how)) => {
+      stop(tab, how)
+      tab.show()
+      tab.click("Switch on")
+    }
+    some(:key(key)) => tab.press(key)
+    some(:drag) => {
+      pull(tab, start_x, body_y, 70.0)
+      tab.pointer_up()
+    }
+  }
+
+  tab.click("Pluck string 3")
+  wait(1s)
+  expect levels(tab) == if detour is none { one_tap } else { [16, 16, 100, 16, 16, 16] }
+}
+
+type Meanwhile = nothing | tremble | drag | silence | another_tape | take_hold_again
+
+test "a tape strikes nothing while the guitar is held, and then goes as if it were pressed anew"
+    with Audio = RealAudio {} {
+  set_time_limit(5m)
+  meanwhile = each(Meanwhile.all)
+  tab = playing_aloud()
+  pull(tab, start_x, body_y, 20.0)
+  tab.press_in("Hold D5 at 0.56 m", "enter")
+  wait(500ms)
+  match meanwhile {
+    :nothing | :take_hold_again => {}
+    :tremble => for by in [22.0, 18.0, 20.0] { tab.point_at(picture, start_x + by, body_y) }
+    :drag => for by in [40.0, 20.0] { tab.point_at(picture, start_x + by, body_y) }
+    :silence => for key in ["escape", "o"] { tab.press(key) }
+    :another_tape => tab.press_in(css(".mark:last-child"), "enter")
+  }
+
+  // A tape would stop this pluck.
+  tab.press_in("Pluck string 3", "enter")
+  plucked: List<Int> = [16, 16, 100, 16, 16, 16]
+  wait(1200ms)
+  expect levels(tab) == plucked and centimeters(tab) == 122
+  tab.pointer_up()
+  if meanwhile == :take_hold_again {
+    tab.pointer_down()
+    tab.point_at(picture, start_x + 40.0, body_y)
+  }
+
+  wait(750ms)
+  expect levels(tab) == plucked
+  wait(150ms)
+  (expected, hook) = match meanwhile {
+    :nothing | :tremble => (one_tap, "0.56 m")
+    :another_tape => (one_tap, "1.79 m")
+    :silence => (plucked, "0.56 m")
+    :drag => (plucked, "1.15 m")
+    :take_hold_again => (plucked, "{(F64(centimeters(tab)) / 100.0 - 0.35).to_fixed(2)} m")
+  }
+
+  expect levels(tab) == expected and shown(tab, "Distance") == hook
 }

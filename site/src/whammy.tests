@@ -1,7 +1,7 @@
 import test_tabs { BrowserTab, css, open_tab, wait }
-import ./page_helpers { NoAudio, activities, all_still, body_y, caption, centimeters }
-import ./page_helpers { hanging_still_at, is_howling, marks, middle, picture, shown, start_x }
-import ./page_helpers { string_notes, switched_on, x_at }
+import ./page_helpers { NoAudio, RealAudio, activities, all_still, body_y, caption, centimeters }
+import ./page_helpers { hanging_still_at, is_howling, levels, marks, middle, one_tap, picture }
+import ./page_helpers { playing_aloud, shown, start_x, string_notes, switched_on, x_at }
 import ./player { Audio }
 
 with test_tabs, Audio = NoAudio {}
@@ -161,4 +161,40 @@ test "at their highest and loudest, the strings still show and move without soun
   tab.click("Pluck string 1")
   wait(50ms)
   expect tab.attribute(css(".string:first-child .blur"), "d") != before
+}
+
+test "the bar strikes nothing, however it's taken, moved and let go" with Audio = RealAudio {} {
+  set_time_limit(120s)
+  tab = playing_aloud()
+  width = tab.bounding_box(slider).width
+
+  // The first is on the handle, and the second is elsewhere on the scale.
+  for start in [x_of(tab, 0.0), width / 2.0] {
+    tab.point_at(slider, start, 15.0)
+    tab.pointer_down()
+    expect levels(tab) == one_tap
+    tab.point_at(slider, 0.0, 15.0)
+    expect levels(tab) == one_tap and shown(tab, slider) == "−12.0 semitones"
+    tab.pointer_up()
+    wait(200ms)
+    for is_cancelled in [false, true] {
+      tab.finger_down(slider, start, 15.0)
+      expect levels(tab) == one_tap
+      tab.finger_move(slider, width, 15.0)
+      expect levels(tab) == one_tap and shown(tab, slider) == "+2.0 semitones"
+      if is_cancelled { tab.cancel_touch() } else { tab.finger_up() }
+      wait(200ms)
+    }
+  }
+
+  for key in ["z", "x", "left", "right"] {
+    tab.focus(slider)
+    tab.key_down(key)
+    wait(100ms)
+    expect shown(tab, slider) != "0.0 semitones"
+    tab.key_up(key)
+    wait(100ms)
+  }
+
+  expect levels(tab) == one_tap
 }
