@@ -3,22 +3,17 @@
 // bar still springs back. bends.mjs has the window losing focus.
 import assert from "node:assert/strict";
 import { setTimeout as sleep } from "node:timers/promises";
-import { eventually, press, slide, withSound } from "./support/listening.mjs";
+import { eventually, laptop } from "./support/driving.mjs";
+import { bend, boxOf, press } from "./support/in_page.mjs";
+import { withSound } from "./support/listening.mjs";
 
-// These run in the page.
-function boxOf(selector) {
-  return document.querySelector(selector).getBoundingClientRect().toJSON();
-}
-
-// A busy machine has fewer frames, so this waits for a quarter of a second's worth.
+// This runs in the page. It counts a quarter of a second in frames, since a busy machine has fewer.
 async function bendSoon() {
   for (let frame = 0; frame < 15; frame++) await new Promise(requestAnimationFrame);
   return document.querySelector(".bend").textContent;
 }
 
-await withSound(async ({ run, send }) => {
-  const mouse = (type, { x, y }, button = "left") => send("Input.dispatchMouseEvent", { type, x, y, button, clickCount: 1 });
-  const key = (type, letter) => send("Input.dispatchKeyEvent", { type, key: letter, code: `Key${letter.toUpperCase()}` });
+await withSound(async ({ run, useScreen, click, slide, mouse, key }) => {
   const selected = () => run(() => getSelection().toString());
   const startOf = async (selector) => {
     const { x, y, height } = await run(boxOf, selector);
@@ -33,7 +28,7 @@ await withSound(async ({ run, send }) => {
     for (const share of [0.1, 0.5, 1]) await mouse("mouseMoved", at(share));
     return at(1);
   };
-  const isBent = () => eventually("the bar is bent", () => run(() => document.querySelector("[role=slider]").ariaValueNow !== "0"));
+  const isBent = () => eventually("the bar is bent", async () => (await run(bend)) !== "0");
   const faults = [];
   const springsBack = async (what) => {
     if ((await run(bendSoon)) === "0.0 semitones") return console.log(`ok: the bar springs back after ${what}`);
@@ -55,9 +50,9 @@ await withSound(async ({ run, send }) => {
     await springsBack(`${letter} is let go during a drag from ${selector}`);
   };
 
-  await send("Emulation.setDeviceMetricsOverride", { width: 1366, height: 1000, deviceScaleFactor: 1, mobile: false });
-  await run(slide, "Angle", 0);
-  assert(await run(press, "Hold A4 at 0.80"));
+  await useScreen({ ...laptop, height: 1000 });
+  await slide("Angle", 0);
+  await click("Hold A4 at 0.80");
 
   for (const part of [".board", ".board-head small", ".lamps-head", ".mute", ".wire", ".activity"]) {
     await selectsNothing(part, await startOf(part), 250, 250);

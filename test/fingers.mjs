@@ -2,38 +2,20 @@
 // Touches the built page in two ways that a page test can't: while a scroll is still coasting, and
 // before the browser has allowed any sound.
 import assert from "node:assert/strict";
-import { writeFileSync } from "node:fs";
 import { setTimeout as sleep } from "node:timers/promises";
-import { findChromium, withPage } from "./support/chromium.mjs";
-import { eavesdrop, eventually, isHowling, listen, slide } from "./support/listening.mjs";
+import { eventually, phone, withPage } from "./support/driving.mjs";
+import { listen, setSlider } from "./support/in_page.mjs";
+import { isHowling } from "./support/listening.mjs";
 
-const chromium = findChromium();
-if (!chromium) {
-  writeFileSync(process.env.SKIP_FILE, "There's no Chromium.");
-  process.exit(0);
-}
-
-await withPage(chromium, process.env.SITE, eavesdrop, async (_, send) => {
-  // Unlike the usual `run`, this doesn't count as a gesture, so only a finger can allow the sound.
-  const look = async (inPage, ...args) => {
-    const expression = `(${inPage})(...${JSON.stringify(args)})`;
-    return (await send("Runtime.evaluate", { expression, returnByValue: true })).result.value;
-  };
-  const touch = (type, ...touchPoints) => send("Input.dispatchTouchEvent", { type, touchPoints });
-  const middleOf = (selector) =>
-    look((it) => {
-      const { x, y, width, height } = document.querySelector(it).getBoundingClientRect();
-      return { x: x + width / 2, y: y + height / 2 };
-    }, selector);
+// Nothing here uses `run`, which counts as a gesture, so only a finger can allow the sound.
+await withPage(async ({ look, useScreen, placeOn, touch }) => {
   const countMutes = () => look(() => document.querySelectorAll(".mute[aria-pressed=true]").length);
 
-  await send("Emulation.setDeviceMetricsOverride", { width: 390, height: 640, deviceScaleFactor: 1, mobile: true });
-  await send("Emulation.setTouchEmulationEnabled", { enabled: true, maxTouchPoints: 5 });
-  await eventually("the page is drawn", () => look(() => !!document.querySelector(".primary")));
+  await useScreen({ ...phone, height: 640 });
   await sleep(500);
 
-  const guitar = { ...(await middleOf(".guitar")), id: 1 };
-  const power = { ...(await middleOf(".primary")), id: 2 };
+  const guitar = { ...(await placeOn(".guitar")), id: 1 };
+  const power = { ...(await placeOn(".primary")), id: 2 };
   await touch("touchStart", guitar);
   await touch("touchStart", guitar, power);
   assert(!(await look(() => navigator.userActivation.hasBeenActive)));
@@ -47,7 +29,7 @@ await withPage(chromium, process.env.SITE, eavesdrop, async (_, send) => {
       "height: 9000px; align-self: start; position: relative; z-index: 2";
     addEventListener("touchstart", (event) => (window.wasCoasting = !event.cancelable));
   });
-  const onTheMute = { x: (await middleOf(".mute")).x, y: 500 };
+  const onTheMute = { x: (await placeOn(".mute")).x, y: 500 };
   const tap = async (place) => {
     await touch("touchStart", place);
     await sleep(60);
@@ -89,7 +71,7 @@ await withPage(chromium, process.env.SITE, eavesdrop, async (_, send) => {
     string.style.cssText = document.querySelector(".string:last-child .mute").style.cssText;
     string.addEventListener("click", () => (window.wasClicked = true));
   });
-  const onTheString = { x: (await middleOf(".string .wire")).x, y: 500 };
+  const onTheString = { x: (await placeOn(".string .wire")).x, y: 500 };
   await onlyStopsTheScroll("a string", async () => {
     await look(() => (window.wasClicked = false));
     await tap(onTheString);
@@ -104,8 +86,8 @@ await withPage(chromium, process.env.SITE, eavesdrop, async (_, send) => {
 
   await pin("[aria-label=Volume]", 100);
   await onlyStopsTheScroll("a slider", async () => {
-    await look(slide, "Volume", 20);
-    await tap(await middleOf("[aria-label=Volume]"));
+    await look(setSlider, "Volume", 20);
+    await tap(await placeOn("[aria-label=Volume]"));
     return look(() => document.querySelector("[aria-label=Volume]").ariaValueText !== "20%");
   });
 
@@ -113,7 +95,7 @@ await withPage(chromium, process.env.SITE, eavesdrop, async (_, send) => {
   await pin(".stage > svg", 150);
   await onlyStopsTheScroll("the guitar", async () => {
     await look(() => void (window.knock = document.querySelector(".knock")));
-    await tap(await middleOf(".guitar .grip"));
+    await tap(await placeOn(".guitar .grip"));
     return look(() => document.querySelector(".knock") !== knock);
   });
 });

@@ -1,18 +1,9 @@
 #!/usr/bin/env node
 // Plays the built page while its sound is slow to load, and listens for what lands when it has.
 import assert from "node:assert/strict";
-import { writeFileSync } from "node:fs";
 import { setTimeout as sleep } from "node:timers/promises";
-import { findChromium, withPage } from "./support/chromium.mjs";
-import {
-  eavesdrop, eventually, placeOnString, press, readMeter, slide, watchStrings,
-} from "./support/listening.mjs";
-
-const chromium = findChromium();
-if (!chromium) {
-  writeFileSync(process.env.SKIP_FILE, "There's no Chromium.");
-  process.exit(0);
-}
+import { eventually, laptop, withPage } from "./support/driving.mjs";
+import { readMeter, stirredStrings, textOf, watchStrings } from "./support/in_page.mjs";
 
 // This runs in the page. It holds back a step of getting the sound ready, until `finish` is called.
 function holdBack(type, method) {
@@ -24,24 +15,13 @@ function holdBack(type, method) {
   };
 }
 
-await withPage(chromium, process.env.SITE, eavesdrop, async (run, send) => {
-  const click = async (label) => assert(await run(press, label), `there's no ${label}`);
-  const key = async (key, code) => {
-    for (const type of ["keyDown", "keyUp"]) await send("Input.dispatchKeyEvent", { type, key, code });
-  };
-  const mouse = async (type, string) =>
-    send("Input.dispatchMouseEvent", { type, button: "left", clickCount: 1, ...(await run(placeOnString, string)) });
-  const caption = () => run(() => document.querySelector(".caption").textContent);
-  const stirred = () => run(() => stirred.map((it) => it.string).join(" "));
+await withPage(async ({ run, useScreen, reload, click, slide, onString, mouse, pressKey }) => {
+  const caption = () => run(textOf, ".caption");
 
   const openSlowly = async () => {
-    await run(() => (window.isOld = true));
-    await send("Page.reload");
-    await eventually("the page is drawn", () =>
-      run(() => !window.isOld && !!document.querySelector(".primary")).catch(() => false),
-    );
+    await reload();
     await run(holdBack, "Worklet", "addModule");
-    await run(slide, "Gain", 2);
+    await slide("Gain", 2);
     await click("Fan");
   };
 
@@ -49,41 +29,40 @@ await withPage(chromium, process.env.SITE, eavesdrop, async (run, send) => {
   const playsOneTap = async (what) => {
     await run(watchStrings, 0.3);
     for (let turn = 0; turn < 3; turn++) {
-      await key("r", "KeyR");
+      await pressKey("r");
       await sleep(500);
     }
-    await key("t", "KeyT");
-    await mouse("mousePressed", 6);
-    await mouse("mouseMoved", 1);
-    await mouse("mouseReleased", 1);
+    await pressKey("t");
+    await mouse("mousePressed", onString(6));
+    await mouse("mouseMoved", onString(1));
+    await mouse("mouseReleased", onString(1));
     const meanwhile = await caption();
     const disabled = await run(() => [...document.querySelectorAll(".actions :disabled")].map((it) => it.textContent));
 
     // A strum that's asked for at the last moment mustn't run on either.
-    await key("r", "KeyR");
+    await pressKey("r");
     await run(() => finish());
     await eventually("the sound is ready", () => run(() => !!window.meter && !document.querySelector(".actions :disabled")));
     await sleep(1500);
     const { latestPeak } = await run(readMeter);
     assert(0.002 < latestPeak && latestPeak < 0.01, `the peak was ${latestPeak} after ${what}`);
-    assert.equal(await stirred(), "");
+    assert.equal(await run(stirredStrings), "");
     assert.match(meanwhile, /loading/i);
     assert.deepEqual(disabled, ["Tap", "Strum"]);
     console.log(`ok: the peak was ${latestPeak.toFixed(4)} after ${what}`);
   };
 
-  await send("Emulation.setDeviceMetricsOverride", { width: 1366, height: 768, deviceScaleFactor: 1, mobile: false });
-  await eventually("the page has opened", () => run(() => !!document.querySelector(".primary")).catch(() => false));
+  await useScreen(laptop);
   await openSlowly();
   await click("Switch on");
   await playsOneTap("a slow load");
-  await key("r", "KeyR");
-  await eventually("R then plucks strings 6 to 1", async () => (await stirred()) === "6 5 4 3 2 1");
+  await pressKey("r");
+  await eventually("R then plucks strings 6 to 1", async () => (await run(stirredStrings)) === "6 5 4 3 2 1");
 
   await openSlowly();
   await click("Switch on");
   await click("Mute string 4");
-  await key("Escape", "Escape");
+  await pressKey("Escape");
   await run(() => finish());
   await eventually("the sound has loaded", () => run(() => !!window.meter));
   await sleep(1000);

@@ -2,28 +2,22 @@
 // Scrolls the built page from its Volume slider, and listens that it gets no louder.
 import assert from "node:assert/strict";
 import { setTimeout as sleep } from "node:timers/promises";
-import { isHowling, press, readMeter, slide, withSound } from "./support/listening.mjs";
+import { phone } from "./support/driving.mjs";
+import { readMeter } from "./support/in_page.mjs";
+import { withSound } from "./support/listening.mjs";
 
-// This runs in the page.
-function placeOnVolume(share) {
-  scrollTo(0, document.body.scrollHeight);
-  const { x, y, width, height } = document.querySelector("[aria-label=Volume]").getBoundingClientRect();
-  return { x: x + width * share, y: y + height / 2, scrolled: scrollY };
-}
-
-await withSound(async ({ run, send, hears }) => {
-  const touch = (type, ...touchPoints) => send("Input.dispatchTouchEvent", { type, touchPoints });
-
-  await send("Emulation.setDeviceMetricsOverride", { width: 390, height: 750, deviceScaleFactor: 1, mobile: true });
-  await send("Emulation.setTouchEmulationEnabled", { enabled: true, maxTouchPoints: 5 });
-  await run(slide, "Angle", 0);
-  assert(await run(press, "Hold A4 at 0.80"));
+await withSound(async ({ run, useScreen, click, slide, placeOn, touch, hears, howls }) => {
+  await useScreen(phone);
+  await slide("Angle", 0);
+  await click("Hold A4 at 0.80");
   await sleep(2000);
-  await hears("A4 howls", (sound) => isHowling(sound) && Math.abs(sound.hertz - 440) < 6);
-  await run(slide, "Volume", 20);
+  await howls("A4", 440);
+  await slide("Volume", 20);
   await hears("it's turned down", ({ peak }) => peak < 0.03);
 
-  const { x, y, scrolled } = await run(placeOnVolume, 0.9);
+  await run(() => scrollTo(0, document.body.scrollHeight));
+  const scrolled = await run(() => scrollY);
+  const { x, y } = await placeOn("[aria-label=Volume]", 0.9);
   await sleep(300);
   await run(readMeter);
   await touch("touchStart", { x, y });

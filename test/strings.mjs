@@ -1,8 +1,8 @@
 #!/usr/bin/env node
 // Listens for each string of the built page by its pitch, as it's plucked, tapped and muted.
-import assert from "node:assert/strict";
 import { setTimeout as sleep } from "node:timers/promises";
-import { eventually, press, slide, withSound } from "./support/listening.mjs";
+import { eventually } from "./support/driving.mjs";
+import { withSound } from "./support/listening.mjs";
 
 const strings = [1, 2, 3, 4, 5, 6];
 
@@ -15,8 +15,7 @@ function lowestString() {
   return [329.6, 246.9, 196.0, 146.8, 110.0, 82.4].findLastIndex((hertz) => decibels(hertz) > -80) + 1;
 }
 
-await withSound(async ({ run, hears }) => {
-  const click = async (label) => assert(await run(press, label), `there's no ${label}`);
+await withSound(async ({ run, click, slide, hears }) => {
   const isHushed = ({ peak }) => peak < 0.0005;
 
   // The wait lets the strike's own click, which has every pitch, pass out of the analyser.
@@ -29,9 +28,9 @@ await withSound(async ({ run, hears }) => {
 
   // Edge on and with little gain, nothing howls, and only what's struck is heard.
   await click("Fan");
-  await run(slide, "Angle", 90);
-  await run(slide, "Gain", 2);
-  await run(slide, "Volume", 100);
+  await slide("Angle", 90);
+  await slide("Gain", 2);
+  await slide("Volume", 100);
   await hears("the howl dies away", isHushed);
 
   for (const string of strings) {

@@ -1,14 +1,14 @@
 // Serves the built site and this folder on the loopback address, and opens it in a headless Chromium.
 import { spawn } from "node:child_process";
 import { once } from "node:events";
-import { existsSync, mkdtempSync, readFileSync, rmSync } from "node:fs";
+import { existsSync, mkdtempSync, readFileSync, rmSync, writeFileSync } from "node:fs";
 import { createServer } from "node:http";
 import { tmpdir } from "node:os";
 import { delimiter, dirname, extname, join } from "node:path";
 
 const types = { ".html": "text/html", ".js": "text/javascript", ".mjs": "text/javascript" };
 
-export function findChromium() {
+function findChromium() {
   const names = ["chromium", "chromium-browser", "google-chrome", "chrome-headless-shell"];
   const onPath = process.env.PATH.split(delimiter).flatMap((dir) => names.map((n) => join(dir, n)));
   return [process.env.CHROME_PATH, process.env.CHROME, ...onPath].find((p) => p && existsSync(p));
@@ -45,9 +45,13 @@ function devTools(browser) {
     });
 }
 
-// Runs `preload` before the page's own script, and then hands the page to `use`.
-export async function withPage(chromium, site, preload, use) {
-  const server = await serve(site);
+// Runs `preload` before the page's own script, and then gives `use` a way to send the page DevTools'
+// commands. With no Chromium, the script is skipped.
+export async function withChromium(preload, use) {
+  const chromium = findChromium();
+  if (!chromium) return writeFileSync(process.env.SKIP_FILE, "There's no Chromium.");
+
+  const server = await serve(process.env.SITE);
   const profile = mkdtempSync(join(tmpdir(), "guitar-"));
   const flags = ["--headless", "--no-sandbox", "--mute-audio", "--remote-debugging-pipe"];
   const browser = spawn(chromium, [...flags, `--user-data-dir=${profile}`], {
@@ -64,17 +68,7 @@ export async function withPage(chromium, site, preload, use) {
     await send("Page.enable");
     await send("Page.addScriptToEvaluateOnNewDocument", { source: `(${preload})()` });
     await send("Page.navigate", { url: `http://127.0.0.1:${server.address().port}/` });
-    await use(async (inPage, ...args) => {
-      const expression = `(${inPage})(...${JSON.stringify(args)})`;
-      const reply = await send("Runtime.evaluate", {
-        expression,
-        userGesture: true,
-        awaitPromise: true,
-        returnByValue: true,
-      });
-      if (reply.exceptionDetails) throw new Error(reply.exceptionDetails.exception.description);
-      return reply.result.value;
-    }, send);
+    await use(send);
   } finally {
     call("Browser.close");
     await exited;
