@@ -73,6 +73,14 @@ await withSound(async ({ run, useScreen, click, slide, mouse, key }) => {
   await springsBack("a menu opens");
   await key("keyUp", "z");
 
+  await run(() => addEventListener("contextmenu", (event) => (window.menu = event), { capture: true }));
+  await key("keyDown", "z");
+  await isBent();
+  for (const type of ["mousePressed", "mouseReleased"]) await mouse(type, await startOf("[role=slider]"), "right");
+  await springsBack("a right click on it");
+  if (!(await run(() => menu.defaultPrevented))) faults.push("a menu opened on the bar");
+  await key("keyUp", "z");
+
   const onTheBar = await drag(await startOf("[role=slider]"), 50, 0);
   await isBent();
   await mouse("mouseMoved", onTheBar, "none");

@@ -3,7 +3,7 @@
 import assert from "node:assert/strict";
 import { setTimeout as sleep } from "node:timers/promises";
 import { eventually, laptop, withPage } from "./support/driving.mjs";
-import { readMeter, stirredStrings, textOf, watchStrings } from "./support/in_page.mjs";
+import { countTaps, readMeter, stirredStrings, textOf, watchFrames, watchStrings } from "./support/in_page.mjs";
 
 // This runs in the page. It holds back a step of getting the sound ready, until `finish` is called.
 function holdBack(type, method) {
@@ -15,8 +15,10 @@ function holdBack(type, method) {
   };
 }
 
-await withPage(async ({ run, useScreen, reload, click, slide, onString, mouse, pressKey }) => {
+await withPage(async ({ run, useScreen, reload, click, slide, onString, mouse, key, pressKey }) => {
   const caption = () => run(textOf, ".caption");
+  const untilReady = () =>
+    eventually("the sound is ready", () => run(() => !!window.meter && !document.querySelector(".actions :disabled")));
 
   const openSlowly = async () => {
     await reload();
@@ -42,7 +44,7 @@ await withPage(async ({ run, useScreen, reload, click, slide, onString, mouse, p
     // A strum that's asked for at the last moment mustn't run on either.
     await pressKey("r");
     await run(() => finish());
-    await eventually("the sound is ready", () => run(() => !!window.meter && !document.querySelector(".actions :disabled")));
+    await untilReady();
     await sleep(1500);
     const { latestPeak } = await run(readMeter);
     assert(0.002 < latestPeak && latestPeak < 0.01, `the peak was ${latestPeak} after ${what}`);
@@ -81,6 +83,27 @@ await withPage(async ({ run, useScreen, reload, click, slide, onString, mouse, p
   await run(holdBack, "AudioContext", "resume");
   await click("Switch on");
   await playsOneTap("a slow start");
+
+  await reload();
+  await run(holdBack, "Worklet", "addModule");
+  await click("Switch on");
+  await key("keyDown", "z");
+  const halfway = (await run(watchFrames, 1.5)).at(-1);
+  assert.match(halfway.caption, /loading/);
+  assert(halfway.meters > 1.16, `the fan only moved the guitar to ${halfway.meters} m`);
+  assert.equal(await run(textOf, ".bend"), "−12.0 semitones");
+  console.log("ok: the bar and the fan work during the load");
+  await key("keyUp", "z");
+  await sleep(1500);
+  await run(() => finish());
+  await untilReady();
+  await pressKey("Escape");
+  await sleep(500);
+  await run(countTaps);
+  const [frames] = await Promise.all([run(watchFrames, 1), click("Switch on")]);
+  assert(!frames.some((frame) => /loading/.test(frame.caption)), "it said that it was loading again");
+  assert.equal(await run(() => taps), 1);
+  console.log("ok: it then starts again at once, with one tap");
 
   await openSlowly();
   await click("Switch on");

@@ -1,7 +1,8 @@
 import test_tabs { css, wait }
-import ./page_helpers { NoAudio, body_y, centimeters, hold_guitar, hook_y, hushed_at, longest_step }
-import ./page_helpers { opened, picture, pull, ring_y, shown, start_x, was_tapped, watch_guitar }
-import ./page_helpers { x_at }
+import ./page_helpers { NoAudio, RealAudio, at_the_a4_tape, body_y, centimeters, hold_guitar }
+import ./page_helpers { hook_y, hushed_at, levels, longest_step, opened, picture, playing_aloud }
+import ./page_helpers { pull, ring_y, shown, start_x, tap_and_pluck, units, was_tapped }
+import ./page_helpers { watch_guitar, x_at }
 import ./player { Audio }
 
 with test_tabs, Audio = NoAudio {}
@@ -126,4 +127,35 @@ test "whichever way the hand moves, a press is a tap only if it hardly moved" {
   }
 
   expect mistaken == []
+}
+
+test "a hook that's sent off during a hold outlasts a tremble, and a drag reins it in"
+    with Audio = RealAudio {} {
+  set_time_limit(120s)
+  tab = at_the_a4_tape()
+  pull(tab, x_at(80), body_y, units(tab, 20.0))
+  tab.point_at(picture, x_at(80), body_y)
+  for _ in 0..30 { tab.press("d") }
+  wait(500ms)
+  expect shown(tab, "Distance") == "1.40 m" and centimeters(tab) == 80
+  tab.point_at(picture, x_at(80) + units(tab, 3.0), body_y)
+  wait(500ms)
+  expect shown(tab, "Distance") == "1.40 m" and centimeters(tab) == 80
+  tab.point_at(picture, x_at(80) + units(tab, 20.0), body_y)
+  wait(500ms)
+  held = 0.8 + units(tab, 20.0) / 280.0
+  expect centimeters(tab) == (held * 100.0).round().to_int_clamped()
+  expect shown(tab, "Distance") == "{(held + 0.35).to_fixed(2)} m" and levels(tab) == tap_and_pluck
+}
+
+test "on a phone, a finger that slips 3 pixels taps the guitar, and one that slips 7 doesn't"
+    with Audio = RealAudio {} {
+  set_time_limit(120s)
+  (pixels, level) = each((3.0, 32), (7.0, 16))
+  tab = playing_aloud()
+  tab.resize(390, 750)
+  tab.finger_down(picture, start_x, body_y)
+  tab.finger_move(picture, start_x + units(tab, pixels), body_y)
+  tab.finger_up()
+  expect levels(tab) == List.filled(6, level)
 }

@@ -1,8 +1,8 @@
 // The sound takes a moment to load here, and a test's clock stands still between its steps. So all
 // that's done straight after switching on is done while it loads.
 import test_tabs { BrowserTab, css, wait }
-import ./page_helpers { activities, body_y, caption, levels, one_tap, picture, row, shown, start_x }
-import ./page_helpers { string_notes, switched_on }
+import ./page_helpers { activities, body_y, caption, levels, one_tap, picture, playing_aloud, row }
+import ./page_helpers { shown, start_x, string_notes, switched_on }
 
 with test_tabs
 
@@ -74,5 +74,21 @@ test "a pointer that lands on the strings while it loads has to be pressed anew"
   wait(100ms)
   tab.point_at(row(1), 150.0, 17.0)
   tab.pointer_up()
+  expect levels(tab) == one_tap
+}
+
+// test/loading.mjs has this after a slow load.
+test "once it has loaded, it starts again with one tap, and never says that it's loading" {
+  tab = playing_aloud()
+  tab.press("escape")
+  wait(500ms)
+  always(
+    () => not caption(tab).contains("loading"),
+    () => {
+      tab.click("Switch on")
+      wait(200ms)
+    },
+  )
+
   expect levels(tab) == one_tap
 }

@@ -38,6 +38,18 @@ pub fn playing_aloud() -> BrowserTab {
   tab
 }
 
+// At the tape of the A4 howl. Since the rig never moves on, string 3 is plucked to show whether a
+// tape strikes again.
+pub fn at_the_a4_tape() -> BrowserTab {
+  tab = playing_aloud()
+  tab.type("Angle", "0")
+  tab.click("Hold A4 at 0.80 m")
+  wait(2s)
+  tab.click("Pluck string 3")
+  expect levels(tab) == tap_and_pluck and centimeters(tab) == 80
+  tab
+}
+
 // With the fan off, so that the guitar stays where it's put.
 pub fn hanging_still_at(meters: Str) -> BrowserTab {
   tab = opened()
@@ -110,11 +122,17 @@ pub fn levels(tab: BrowserTab) -> List<Int> {
 }
 
 pub const one_tap: List<Int> = List.filled(6, 16)
+pub const tap_and_pluck: List<Int> = [16, 16, 100, 16, 16, 16]  // That's a pluck of string 3.
 
 pub const picture = css(".stage > svg")
 
 // Where the guitar is drawn at a distance. This repeats scene.stet on purpose, so as to check it.
 pub fn x_at(centimeters: Int) -> F64 { 236.0 + F64(280 * centimeters) / 100.0 }
+
+// How many of the picture's units these pixels come to, in the window as it is.
+pub fn units(tab: BrowserTab, pixels: F64) -> F64 {
+  pixels * 960.0 / tab.bounding_box(picture).width
+}
 
 // The guitar starts here, with its hook above it and its ring below.
 pub const start_x = x_at(115)

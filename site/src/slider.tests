@@ -1,5 +1,6 @@
 import test_tabs { BrowserTab, css, open_tab, wait }
-import ./page_helpers { OtherHand, body_y, centimeters, opened, picture, rest, shown, x_at }
+import ./page_helpers { OtherHand, body_y, centimeters, opened, picture, playing_aloud, rest }
+import ./page_helpers { shown, x_at }
 
 with test_tabs
 
@@ -97,4 +98,17 @@ test "after any kind of touch, the thumb follows the other controls and the mous
     tab.click("Distance")
     expect shown(tab, "Distance") == "1.20 m"
   }
+}
+
+test "on a phone, a finger that slips 7 pixels down still taps it, and one that slips 12 doesn't" {
+  set_time_limit(120s)
+  (pixels, volume) = each((7.0, "50%"), (12.0, "20%"))
+  tab = playing_aloud()
+  tab.resize(390, 750)
+  tab.type("Volume", "20")
+  box = tab.bounding_box("Volume")
+  tab.finger_down("Volume", box.width / 2.0, box.height / 2.0)
+  tab.finger_move("Volume", box.width / 2.0, box.height / 2.0 + pixels)
+  tab.finger_up()
+  expect shown(tab, "Volume") == volume
 }

@@ -1,7 +1,8 @@
 import test_tabs { BrowserTab, becomes_true, css, open_tab, wait }
-import ./page_helpers { NoAudio, RealAudio, Stop, body_y, caption, centimeters, hanging_still_at }
-import ./page_helpers { levels, longest_step, marks, middle, one_tap, opened, picture }
-import ./page_helpers { playing_aloud, pull, shown, start_x, stop, switched_on, watch_guitar, x_at }
+import ./page_helpers { NoAudio, RealAudio, Stop, at_the_a4_tape, body_y, caption, centimeters }
+import ./page_helpers { hanging_still_at, levels, longest_step, marks, middle, one_tap, opened }
+import ./page_helpers { picture, playing_aloud, pull, shown, start_x, stop, switched_on }
+import ./page_helpers { tap_and_pluck, watch_guitar, x_at }
 import ./player { Audio }
 
 with test_tabs, Audio = NoAudio {}
@@ -141,7 +142,7 @@ test "a tape that was clicked before a silence strikes nothing after it" with Au
   tab.press("o")
   tab.click("Pluck string 3")
   wait(1s)
-  expect levels(tab) == [16, 16, 100, 16, 16, 16]
+  expect levels(tab) == tap_and_pluck
 }
 
 type Detour = stop(Stop) | key(Text) | drag
@@ -175,7 +176,7 @@ test "a tape's tap comes only if nothing has called its journey off" with Audio 
 
   tab.click("Pluck string 3")
   wait(1s)
-  expect levels(tab) == if detour is none { one_tap } else { [16, 16, 100, 16, 16, 16] }
+  expect levels(tab) == if detour is none { one_tap } else { tap_and_pluck }
 }
 
 type Meanwhile = nothing | tremble | drag | silence | another_tape | take_hold_again
@@ -198,9 +199,8 @@ test "a tape strikes nothing while the guitar is held, and then goes as if it we
 
   // A tape would stop this pluck.
   tab.press_in("Pluck string 3", "enter")
-  plucked: List<Int> = [16, 16, 100, 16, 16, 16]
   wait(1200ms)
-  expect levels(tab) == plucked and centimeters(tab) == 122
+  expect levels(tab) == tap_and_pluck and centimeters(tab) == 122
   tab.pointer_up()
   if meanwhile == :take_hold_again {
     tab.pointer_down()
@@ -208,15 +208,43 @@ test "a tape strikes nothing while the guitar is held, and then goes as if it we
   }
 
   wait(750ms)
-  expect levels(tab) == plucked
+  expect levels(tab) == tap_and_pluck
   wait(150ms)
   (expected, hook) = match meanwhile {
     :nothing | :tremble => (one_tap, "0.56 m")
     :another_tape => (one_tap, "1.79 m")
-    :silence => (plucked, "0.56 m")
-    :drag => (plucked, "1.15 m")
-    :take_hold_again => (plucked, "{(F64(centimeters(tab)) / 100.0 - 0.35).to_fixed(2)} m")
+    :silence => (tap_and_pluck, "0.56 m")
+    :drag => (tap_and_pluck, "1.15 m")
+    :take_hold_again => (tap_and_pluck, "{(F64(centimeters(tab)) / 100.0 - 0.35).to_fixed(2)} m")
   }
 
   expect levels(tab) == expected and shown(tab, "Distance") == hook
+}
+
+// Where the guitar is after each tenth of a second.
+fn places_over(tab: BrowserTab, time: Duration) -> List<Int> {
+  var places = List<Int>()
+  for _ in 0..time.ms() / 100 {
+    wait(100ms)
+    places.push(centimeters(tab))
+  }
+
+  places
+}
+
+test "the fan takes the guitar off its tape until it stops, and only Swing frees it"
+    with Audio = RealAudio {} {
+  set_time_limit(120s)
+  tab = at_the_a4_tape()
+  lit = css(".mark[aria-current=true]")
+  tab.click("Fan")
+  expect tab.count(lit) == 0 and places_over(tab, 4s).any(place => place > 100)
+  tab.click("Fan")
+  expect tab.name_of(lit) == "Hold A4 at 0.80 m"
+  wait(2s)
+  expect centimeters(tab) == 80 and places_over(tab, 500ms) == List.filled(5, 80)
+  tab.click("Swing")
+  wait(2s)
+  swing = places_over(tab, 4s).sorted()
+  expect swing[swing.size - 1] - swing[0] > 20 and levels(tab) == tap_and_pluck
 }

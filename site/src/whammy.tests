@@ -198,3 +198,33 @@ test "the bar strikes nothing, however it's taken, moved and let go" with Audio 
 
   expect levels(tab) == one_tap
 }
+
+// test/drags.mjs checks that no menu opens.
+test "a held Z keeps the bar through a click on a mute, but not through a right click on the bar" {
+  set_time_limit(120s)
+  tab = switched_on()
+  tab.key_down("z")
+  wait(1200ms)
+  expect bend(tab) == "−12.0"
+  tab.click("Mute string 2")
+  wait(200ms)
+  expect bend(tab) == "−12.0"
+  tab.right_click(slider)
+  wait(200ms)
+  expect bend(tab) == "0.0"
+}
+
+test "a held Z takes over from a finger that lifts, but not from one that's cancelled" {
+  set_time_limit(120s)
+  is_cancelled = each(false, true)
+  tab = switched_on()
+  touch(tab, -3.0)
+  tab.key_down("z")
+  wait(200ms)
+  expect bend(tab) == "−3.0"
+  if is_cancelled { tab.cancel_touch() } else { tab.finger_up(finger: 2) }
+  for _ in 0..2 {
+    wait(900ms)
+    expect bend(tab) == if is_cancelled { "0.0" } else { "−12.0" }
+  }
+}

@@ -88,6 +88,29 @@ export function textOf(selector) {
   return document.querySelector(selector).textContent;
 }
 
+// Gives the caption and the ruler's meters in each frame of the next few seconds. As on the page's own
+// clock, a frame that a busy machine holds up counts for a tenth of a second at most.
+export async function watchFrames(seconds) {
+  const frames = [];
+  let last = await new Promise(requestAnimationFrame);
+  for (let left = 1000 * seconds; left > 0; ) {
+    const text = (selector) => document.querySelector(selector).textContent;
+    frames.push({ caption: text(".caption"), meters: parseFloat(text(".ruler")) });
+    const now = await new Promise(requestAnimationFrame);
+    left -= Math.min(now - last, 100);
+    last = now;
+  }
+  return frames;
+}
+
+// Counts the taps from now on, in `taps`. Each draws a new ring on the guitar.
+export function countTaps() {
+  window.taps = 0;
+  new MutationObserver((changes) => {
+    window.taps += changes.flatMap((it) => [...it.addedNodes]).filter((node) => node.matches?.(".knock")).length;
+  }).observe(document.querySelector(".guitar"), { childList: true });
+}
+
 export function bend() {
   return document.querySelector("[role=slider]").ariaValueNow;
 }
