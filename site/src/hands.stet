@@ -1,6 +1,5 @@
 // Dragging and tapping in the picture.
-import ./fingers
-import ./intent { Intent }
+import ./pointers { Intent, Point, may_stop_coasting, touch_event }
 import ./scene
 import ./session
 
@@ -10,55 +9,54 @@ pub type Handle = body | hook | ring
 const tap_slack = 5.0
 const degrees_per_unit = 1.2
 
-// `anchor` is the handle's position when the press became a drag, and `pulled` is how far across
-// and down the pointer was when it last moved the handle.
-data Grip {
-  handle: Handle,
-  pointer: Int,
-  start_x: F64,
-  start_y: F64,
-  intent: Intent = :tap,
-  anchor: F64? = none,
-  pulled: (F64, F64) = (0.0, 0.0),
-}
+// A pointer that's down on a handle. It has no pull until it has become a drag.
+data Grip { handle: Handle, pointer: Int, landed: Point, intent: Intent = :tap, pull: Pull? = none }
+
+// `anchor` is the handle's position when the drag began, and `travel` is how far the pointer was
+// from where it landed when it last moved the handle.
+data Pull { anchor: F64, travel: Point }
 
 var grip: Grip? = none
-pub live is_dragging = @grip?.anchor is not none
+pub live is_dragging = @grip?.pull is not none
 
 // The picture follows one pointer at a time.
 pub fn press(handle: Handle, event: PointerEvent) {
   if event.button != 0 or @grip is not none { return }
-  @grip = Grip { handle, pointer: event.id, start_x: event.client_x, start_y: event.client_y }
+  @grip = Grip { handle, pointer: event.id, landed: Point.of_pointer(event) }
 }
 
 // The event has to be the whole picture's, since its width gives the scale.
 pub fn drag(event: PointerEvent) {
-  held = grip_of(event) else return
-  (across, down) = (event.client_x - held.start_x, event.client_y - held.start_y)
-  intent = held.intent.after(across, down, tap_slack)
-  if intent == :tap or (intent == :swipe and (event.touch or event.pen)) {
-    @grip = Grip { ..held, intent }
-    return
+  var held = grip_of(event) else return
+  travel = Point.of_pointer(event) - held.landed
+  held.intent = held.intent.after(travel, tap_slack)
+  if is_pulling(held.intent, event) and not is_tremble(held, travel) {
+    anchor = held.pull?.anchor else position_of(held.handle)
+    held.pull = Pull { anchor, travel }
+    move(held.handle, anchor, travel.x * scene.width / event.width)
   }
 
-  // A hand is never quite still, and that mustn't call off what the other one has asked for.
-  is_tremble = (across - held.pulled.0).hypot(down - held.pulled.1) < tap_slack
-  if is_tremble and session.hanging.is_held_back() { return }
+  @grip = held
+}
 
-  anchor = held.anchor else position_of(held.handle)
-  @grip = Grip { ..held, intent, anchor, pulled: (across, down) }
+// A finger or a pen that swipes may be scrolling, which a mouse can't be.
+fn is_pulling(intent: Intent, event: PointerEvent) -> Bool {
+  intent == :drag or (intent == :swipe and not event.touch and not event.pen)
+}
 
-  units = across * scene.width / event.width
-  match held.handle {
+// A hand is never quite still, and that mustn't call off what the other one has asked for.
+fn is_tremble(held: Grip, travel: Point) -> Bool {
+  pull = held.pull else return false
+  pull.travel.distance_to(travel) < tap_slack and session.hanging.is_held_back()
+}
+
+// Puts a handle this many of the picture's units to the right of its anchor.
+fn move(handle: Handle, anchor: F64, units: F64) {
+  match handle {
     :body => session.hold(anchor + units / scene.units_per_meter)
     :hook => session.slide_to(anchor + units / scene.units_per_meter)
     :ring => session.turn_to(anchor + units * degrees_per_unit)
   }
-}
-
-// A finger that stops the page coasting takes hold of nothing.
-pub fn land(handle: EventHandle) {
-  if fingers.may_stop_coasting(fingers.touch_event(handle)) { let_go() }
 }
 
 fn position_of(handle: Handle) -> F64 {
@@ -77,6 +75,12 @@ pub fn release(event: PointerEvent) {
 
 pub fn cancel(event: PointerEvent) {
   if grip_of(event) is not none { let_go() }
+}
+
+// A finger that stops the page coasting takes hold of nothing. Only its touch shows that, and by
+// then its pointer has pressed.
+pub fn let_go_if_coasting(handle: EventHandle) {
+  if may_stop_coasting(touch_event(handle)) { let_go() }
 }
 
 fn grip_of(event: PointerEvent) -> Grip? {

@@ -1,30 +1,28 @@
 // The browser's own slider, for the mouse and the keys. The browser would also set it as a finger
 // lands, even to scroll, so that's undone, and a finger sets it here once it has tapped or dragged.
 import browser
-import ./fingers { slack, may_stop_coasting, touch_event }
-import ./intent { Intent }
+import ./pointers { Intent, Point, finger_slack, may_stop_coasting, touch_event }
 
 // In pixels, as Stet's look draws it.
 const thumb_width = 16.0
 
-// Where a finger landed in the window, and how far down the page was then.
-data Landing { x: F64, y: F64, scroll_y: F64, intent: Intent, is_scrolling: Bool = false }
+// A finger that's down on a slider. `scroll_y` is how far down the page was when it landed.
+data Press { landed: Point, scroll_y: F64, intent: Intent, is_scrolling: Bool = false }
 
-fn Landing.follow(edit self, finger: Touch) {
-  @intent = @intent.after(finger.client_x - @x, finger.client_y - @y, slack)
+fn Press.follow(edit self, finger: Touch) {
+  @intent = @intent.after(Point.of_finger(finger) - @landed, finger_slack)
   if window.scroll_y != @scroll_y { @is_scrolling = true }
 }
 
 pub view Slider(label: Str, shown: Str, range: (F64, F64), step: F64, amount: F64, on.slide: F64) {
   // These are by the finger's identifier.
-  var landings = Map<Int, Landing>()
+  var presses = Map<Int, Press>()
 
   fn land(event: TouchEvent) {
     for finger in event.changed_touches {
       if not input_of(event).is_same_node(finger.target.as<Node>()) { continue }
-      @landings[finger.identifier] = Landing {
-        x: finger.client_x,
-        y: finger.client_y,
+      @presses[finger.identifier] = Press {
+        landed: Point.of_finger(finger),
         scroll_y: window.scroll_y,
         intent: if may_stop_coasting(event) { :swipe } else { :tap },
       }
@@ -33,11 +31,11 @@ pub view Slider(label: Str, shown: Str, range: (F64, F64), step: F64, amount: F6
 
   fn move(event: TouchEvent) {
     for finger in event.changed_touches {
-      edit landing = @landings.get(finger.identifier) else continue
-      landing.follow(finger)
+      edit press = @presses.get(finger.identifier) else continue
+      press.follow(finger)
 
       // A move that can't be cancelled may yet scroll.
-      if landing.intent != :drag or landing.is_scrolling or not event.cancelable { continue }
+      if press.intent != :drag or press.is_scrolling or not event.cancelable { continue }
       event.prevent_default()
       set_at(input_of(event), finger)
     }
@@ -45,9 +43,9 @@ pub view Slider(label: Str, shown: Str, range: (F64, F64), step: F64, amount: F6
 
   fn lift(event: TouchEvent) {
     for finger in event.changed_touches {
-      var landing = @landings.swap_remove(finger.identifier) else continue
-      landing.follow(finger)
-      if landing.intent == :tap and not landing.is_scrolling { set_at(input_of(event), finger) }
+      var press = @presses.swap_remove(finger.identifier) else continue
+      press.follow(finger)
+      if press.intent == :tap and not press.is_scrolling { set_at(input_of(event), finger) }
     }
   }
 
@@ -70,12 +68,12 @@ pub view Slider(label: Str, shown: Str, range: (F64, F64), step: F64, amount: F6
       max={range.1}
       step={step}
       value={amount}
-      on.input={if @landings.is_empty() { on.slide(value) } else { put_back(event.handle, amount) }}
+      on.input={if @presses.is_empty() { on.slide(value) } else { put_back(event.handle, amount) }}
       on.touchstart={land(touch_event(event.handle))}
       on.touchmove={move(touch_event(event.handle))}
       on.touchend={lift(touch_event(event.handle))}
-      on.touchcancel={@landings.clear()}
-      on.pointercancel={for _, edit landing in @landings { landing.is_scrolling = true }}
+      on.touchcancel={@presses.clear()}
+      on.pointercancel={for _, edit press in @presses { press.is_scrolling = true }}
     />
   </div>
 }

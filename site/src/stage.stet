@@ -2,7 +2,7 @@
 import icons { Icon }
 import ./air { speed_of_sound }
 import ./guitar_picture { GuitarPicture }
-import ./hands
+import ./hands { Handle }
 import ./hanging { rail_end, rail_start }
 import ./player
 import ./reading { OvertoneReading }
@@ -29,7 +29,7 @@ pub view Stage() {
       on.pointermove={hands.drag(event)}
       on.pointerup={hands.release(event)}
       on.pointercancel={hands.cancel(event)}
-      on.touchstart={hands.land(event.handle)}
+      on.touchstart={hands.let_go_if_coasting(event.handle)}
       // A finger that has begun a drag can't go on to scroll.
       on.touchmove={if hands.is_dragging { event.prevent_default() }}
     >
@@ -46,12 +46,7 @@ pub view Stage() {
       <Lead/>
       <Fan spin={session.hanging.fan_seconds}/>
       <TurningRing/>
-      <g
-        class="guitar"
-        transform={@guitar.transform()}
-        on.pointerdown={hands.press(:body, event)}
-        on.pointermove={}
-      >
+      <Draggable handle={:body} class="guitar" transform={@guitar.transform()}>
         <ellipse class="grip" cy="-20" rx="62" ry="100"/>
         <GuitarPicture
           yaw={scene.yaw(session.pose)}
@@ -60,7 +55,7 @@ pub view Stage() {
           bend={session.bend}
         />
         if session.is_playing { <circle class="knock" key={session.taps} r="60"/> }
-      </g>
+      </Draggable>
       <Rail/>
       <Ruler/>
     </svg>
@@ -69,6 +64,12 @@ pub view Stage() {
       if session.is_on { <NowPlaying/> } else { <Welcome/> }
     </div>
   </section>
+}
+
+// Stet has an element follow a pointer beyond its edges only if it handles both of these events.
+// The moves then bubble up to the picture, which does the dragging.
+view Draggable(handle: Handle, children: view(), ...g) {
+  <g ... on.pointerdown={hands.press(handle, event)} on.pointermove={}>children()</g>
 }
 
 view Welcome() {
@@ -134,17 +135,12 @@ view Lead() {
 view TurningRing() {
   live angle = session.pose.degrees.to_radians()
 
-  <g
-    class="ring"
-    transform="translate({@guitar.x} 392)"
-    on.pointerdown={hands.press(:ring, event)}
-    on.pointermove={}
-  >
+  <Draggable handle={:ring} class="ring" transform="translate({@guitar.x} 392)">
     <ellipse class="grip" rx="96" ry="34"/>
     <ellipse class="track" rx="66" ry="14"/>
     <text y="4">"‹ turn ›"</text>
     <circle class="bead" cx={-66.0 * @angle.cos()} cy={14.0 * @angle.sin()} r="7"/>
-  </g>
+  </Draggable>
 }
 
 view Ruler() {
@@ -160,14 +156,13 @@ view Rail() {
     class="rail"
     d="M{scene.x_of(rail_start) - 30.0} 0V{scene.rail_y}H{scene.x_of(rail_end) + 30.0}V0"
   />
-  <g
+  <Draggable
+    handle={:hook}
     class="hook"
     transform="translate({scene.x_of(session.hanging.hook_now)} {scene.rail_y})"
-    on.pointerdown={hands.press(:hook, event)}
-    on.pointermove={}
   >
     <circle class="grip" r="46"/>
     <rect x="-22" y="-11" width="44" height="22" rx="8"/>
     <path d="M-9-5l-5 5l5 5M9-5l5 5l-5 5"/>
-  </g>
+  </Draggable>
 }

@@ -1,6 +1,7 @@
 // Strumming the strings, from the button or by hand.
 import ./fingers
 import ./pitch { StringIndex, string_count }
+import ./pointers { Point }
 import ./session
 import ./stroke { Row, Stroke }
 
@@ -22,8 +23,8 @@ pub action strum() {
   }
 }
 
-// A pointer that's down on the strings. `x` and `y` are where it landed in the window.
-data Pick { stroke: Stroke, x: F64, y: F64, silences: Int }
+// A pointer that's down on the strings.
+data Pick { stroke: Stroke, landed: Point, silences: Int }
 
 // These are by the pointer's id.
 var picks = Map<Int, Pick>()
@@ -42,12 +43,7 @@ pub fn press(string: StringIndex, event: PointerEvent) {
 
   // A browser may give a string a press that's just over its edge.
   stroke = Stroke(row_of(string, event).clamp(0, string_count - 1))
-  @picks[event.id] = Pick {
-    stroke,
-    x: event.client_x,
-    y: event.client_y,
-    silences: session.silences,
-  }
+  @picks[event.id] = Pick { stroke, landed: Point.of_pointer(event), silences: session.silences }
 }
 
 pub fn drag(string: StringIndex, event: PointerEvent) {
@@ -62,7 +58,7 @@ pub fn drag(string: StringIndex, event: PointerEvent) {
   if pick.silences != session.silences { return }
   was_strum = pick.stroke.is_strum
   for passed in pick.stroke.move_to(row_of(string, event)) { session.pluck(passed) }
-  if event.touch and pick.stroke.is_strum and not was_strum { fingers.call_off(pick.x, pick.y) }
+  if event.touch and pick.stroke.is_strum and not was_strum { fingers.call_off(pick.landed) }
 }
 
 pub fn release(event: PointerEvent) {

@@ -19,12 +19,6 @@ fn grab(event: PointerEvent) {
   session.grab_bar(event.id, semitones_at(event), is_on_handle)
 }
 
-// No menu opens here, so the keys needn't be let go for one.
-fn refuse_menu(event: PointerEvent) {
-  event.prevent_default()
-  event.stop_propagation()
-}
-
 // While it has the focus, the arrows do as Z and X do.
 fn press(event: KeyEvent) {
   if event.alt or event.ctrl or event.meta { return }
@@ -68,7 +62,8 @@ pub view Whammy() {
       on.pointerup={session.release_bar(event.id)}
       on.pointercancel={session.drop_bar(event.id)}
       on.lostpointercapture={session.release_bar(event.id)}
-      on.contextmenu={refuse_menu(event)}
+      // No menu opens here, though asking for one lets go of the bar's keys, as it does anywhere.
+      on.contextmenu={event.prevent_default()}
       on.keydown={press(event)}
     >
       for cell in 0..cells.to_int_clamped() {
