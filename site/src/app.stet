@@ -7,9 +7,11 @@ import ./neck { Neck }
 import ./overtone { Overtone }
 import ./panel { Panel }
 import ./player { Audio, BrowserAudio }
+import ./power
 import ./rig { Rig }
 import ./session
 import ./stage { Stage }
+import ./striking
 import ./whammy { Whammy }
 
 with Audio = BrowserAudio {}
@@ -24,6 +26,14 @@ claim before Rig.follow(_, controls, strikes) {
 // No string is moved except by the two functions whose claims give the rules.
 claim never uses Overtone.displace except [Rig.follow]
 claim never uses Overtone.advance except [Rig.fill]
+
+// Only the session starts and stops the sound, since it has more to do at each.
+claim never uses power.start_playing except [session.start_playing]
+claim never uses power.switch_off except [session.silence]
+
+// No strike is lost on its way to the rig, except to a silence.
+claim never uses striking.collect except [session.collect_orders]
+claim never uses striking.forget except [session.silence]
 
 view Page() {
   <main

@@ -1,16 +1,19 @@
 // The six strings, close up: how each is moving, which overtones are alive in it, and its mute.
 import icons { Icon }
 import ./pitch { StringIndex }
+import ./power
 import ./reading { OvertoneReading, StringReading }
 import ./session
+import ./settings
+import ./striking
 import ./strumming
 import ./waves
 
 pub view Board() {
   // A click and a strum sound a string in the same way, and in no other.
-  claim never uses session.strike except [session.pluck]
+  claim never uses striking.strike except [striking.pluck]
 
-  <section class="board" class.is-live={session.is_playing} aria-label="Strings">
+  <section class="board" class.is-live={power.is_playing} aria-label="Strings">
     <div class="board-head" aria-hidden="true">
       <span>"Mute"</span>
       <span>"Strings " <small>"click to pluck, drag across to strum"</small></span>
@@ -24,14 +27,14 @@ pub view Board() {
 
 view StringRow(index: StringIndex, string: StringReading) {
   live lead = string.lead()
-  live is_muted = session.muted[index]
+  live is_muted = settings.muted[index]
 
   <li class="string is-{@lead.activity.name}" style.--hue={@lead.note.hue()}>
     <button
       class="mute"
       aria-label="Mute string {index + 1}"
       aria-pressed={@is_muted}
-      on.click={session.toggle_mute(index)}
+      on.click={settings.toggle_mute(index)}
     >
       <Icon name={if @is_muted { icons.volume_x } else { icons.volume_2 }}/>
       {session.string_notes[index].name()}
@@ -39,7 +42,7 @@ view StringRow(index: StringIndex, string: StringReading) {
     <button
       class="plain wire"
       aria-label="Pluck string {index + 1}"
-      disabled={@is_muted or not session.is_playing}
+      disabled={@is_muted or not power.is_playing}
       on.click={strumming.click(index, event)}
       on.pointerdown={strumming.press(index, event)}
       on.pointermove={strumming.drag(index, event)}

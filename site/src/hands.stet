@@ -1,7 +1,8 @@
 // Dragging and tapping in the picture.
 import ./pointers { Intent, Point, may_stop_coasting, touch_event }
 import ./scene
-import ./session
+import ./strap
+import ./striking
 
 pub type Handle = body | hook | ring
 
@@ -47,29 +48,29 @@ fn is_pulling(intent: Intent, event: PointerEvent) -> Bool {
 // A hand is never quite still, and that mustn't call off what the other one has asked for.
 fn is_tremble(held: Grip, travel: Point) -> Bool {
   pull = held.pull else return false
-  pull.travel.distance_to(travel) < tap_slack and session.hanging.is_held_back()
+  pull.travel.distance_to(travel) < tap_slack and strap.hanging.is_held_back()
 }
 
 // Puts a handle this many of the picture's units to the right of its anchor.
 fn move(handle: Handle, anchor: F64, units: F64) {
   match handle {
-    :body => session.hold(anchor + units / scene.units_per_meter)
-    :hook => session.slide_to(anchor + units / scene.units_per_meter)
-    :ring => session.turn_to(anchor + units * degrees_per_unit)
+    :body => strap.hold(anchor + units / scene.units_per_meter)
+    :hook => strap.slide_to(anchor + units / scene.units_per_meter)
+    :ring => strap.turn_to(anchor + units * degrees_per_unit)
   }
 }
 
 fn position_of(handle: Handle) -> F64 {
   match handle {
-    :body => session.pose.distance
-    :hook => session.hanging.hook
-    :ring => session.hanging.turn
+    :body => strap.pose.distance
+    :hook => strap.hanging.hook
+    :ring => strap.hanging.turn
   }
 }
 
 pub fn release(event: PointerEvent) {
   held = grip_of(event) else return
-  if held.handle == :body and held.intent == :tap { session.strike(:tap) }
+  if held.handle == :body and held.intent == :tap { striking.strike(:tap) }
   let_go()
 }
 
@@ -90,7 +91,7 @@ fn grip_of(event: PointerEvent) -> Grip? {
 
 fn let_go() {
   @grip = none
-  session.let_go()
+  strap.let_go()
 }
 
 // A button that's let go in another window is never reported.

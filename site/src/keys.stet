@@ -3,7 +3,11 @@ import widgets/shortcuts { Command }
 import ./bar { Way }
 import ./pitch { StringIndex }
 import ./player
+import ./power
 import ./session
+import ./settings
+import ./strap
+import ./striking
 import ./strumming
 
 type Action =
@@ -49,14 +53,14 @@ pub fn press(event: KeyEvent) {
   if event.repeat and action is not (:slide(_) | :turn(_)) { return }
   match action {
     :silence => {}
-    :switch_on => if not session.is_on { player.switch_on() }
-    :tap => session.strike(:tap)
+    :switch_on => if not power.is_on { player.switch_on() }
+    :tap => striking.strike(:tap)
     :strum => strumming.strum()
-    :swing => session.shove()
-    :fan => session.toggle_fan()
-    :slide(meters) => session.slide_to(session.hanging.hook + meters)
-    :turn(degrees) => session.turn_to(session.hanging.turn + degrees)
-    :mute(string) => session.toggle_mute(string)
+    :swing => strap.shove()
+    :fan => strap.toggle_fan()
+    :slide(meters) => strap.slide_to(strap.hanging.hook + meters)
+    :turn(degrees) => strap.turn_to(strap.hanging.turn + degrees)
+    :mute(string) => settings.toggle_mute(string)
     :bar(way) => session.press_bar_key(name_of(event), way)
   }
 }

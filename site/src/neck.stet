@@ -1,12 +1,13 @@
 // The fingerboard, laid out as a chord chart is, with a line of frets for each string and the capo.
 import ./pitch { Fret, StringIndex, last_fret, string_count }
 import ./session
+import ./settings
 
 pub view Neck() {
   <section class="neck" aria-label="Frets and capo">
     <header>
       <span aria-hidden="true">"Frets"</span>
-      <button on.click={session.open_strings()}>"Open strings"</button>
+      <button on.click={settings.open_strings()}>"Open strings"</button>
     </header>
     <div class="fingerboard">
       for string in 0..string_count { <StringFrets string={string}/> }
@@ -18,7 +19,7 @@ pub view Neck() {
 view StringFrets(string: StringIndex) {
   <div
     class="frets"
-    class.is-damped={session.muted[string]}
+    class.is-damped={settings.muted[string]}
     role="radiogroup"
     aria-label="String {string + 1}"
     style.--gauge="{1.0 + 0.3 * F64(string)}px"
@@ -30,8 +31,8 @@ view StringFrets(string: StringIndex) {
           type="radio"
           name="string-{string + 1}"
           aria-label="String {string + 1} {if fret == 0 { "open" } else { "at fret {fret}" }}"
-          checked={session.setup.frets[string] == fret}
-          on.change={session.set_fret(string, fret)}
+          checked={settings.setup.frets[string] == fret}
+          on.change={settings.set_fret(string, fret)}
         />
         <i></i>
       </Place>
@@ -49,8 +50,8 @@ view CapoFrets() {
           type="radio"
           name="capo"
           aria-label="Capo {if fret == 0 { "off" } else { "at fret {fret}" }}"
-          checked={session.setup.capo == fret}
-          on.change={session.set_capo(fret)}
+          checked={settings.setup.capo == fret}
+          on.change={settings.set_capo(fret)}
         />
         <span aria-hidden="true">
           if fret == 0 { "off" } else { "{fret}" }
@@ -65,8 +66,8 @@ view Place(fret: Fret, children: view()) {
     class="place"
     class.is-nut={fret == 0}
     class.is-inlaid={fret is 3 | 5 | 7 | 9 | 12}
-    class.is-under-capo={0 < fret == session.setup.capo}
-    class.is-behind-capo={fret < session.setup.capo}
+    class.is-under-capo={0 < fret == settings.setup.capo}
+    class.is-behind-capo={fret < settings.setup.capo}
   >
     children()
   </div>

@@ -3,6 +3,7 @@ import browser
 import sound
 import worker { Kept }
 import ./output { Fader }
+import ./power
 import ./rig { Controls, Rig }
 import ./session
 
@@ -24,43 +25,45 @@ const silent_rate = 12000
 
 const exchange_interval = 12ms
 
-var audio: AudioContext? = none
-var has_loaded = false
-pub var has_no_sound = false
+// How far the browser's sound has got. It only ever moves on down this list, and a silence leaves
+// it as it is. Once it's missing, the strings are played without it.
+type Device = unopened | loading(AudioContext) | loaded(AudioContext) | missing
+
+var device = Device.unopened
+pub live has_no_sound = @device is :missing
+
+live open_context = match @device {
+  :loading(context) | :loaded(context) => some(context)
+  :unopened | :missing => none
+}
 
 // A browser allows sound only after a click or a key press, so call this from a handler.
 pub fn switch_on() {
-  if @audio is none and not @has_no_sound {
-    @audio = open_context()
-    @has_no_sound = @audio is none
-  }
-
-  session.switch_on()
+  if @device is :unopened { @device = open_device() }
+  power.start_loading()
   start_when_ready()
 }
 
-fn open_context() -> AudioContext? {
-  if not Audio.is_supported() { return none }
-  output.open_context(audible_rate)
+fn open_device() -> Device {
+  if not Audio.is_supported() { return :missing }
+  :loading(output.open_context(audible_rate) else return :missing)
 }
 
+// This alone decides that the sound is ready, and the rest of the page asks `power`.
 action start_when_ready() {
   restart if running
 
   // A phone suspends the context for a call, and doesn't always resume it.
-  if @audio is some(context) and not @has_no_sound and not await output.resume(context) {
-    @has_no_sound = true
-  }
-
-  await until @has_loaded or @has_no_sound
+  if @open_context is some(context) and not await output.resume(context) { @device = :missing }
+  await until @device is :loaded(_) | :missing
   session.start_playing()
 }
 
 // Otherwise the page would show a howl that nobody hears, and that might come back unasked.
 task silence_when_interrupted {
-  run while @audio is not none and not @has_no_sound
+  run while @open_context is not none
 
-  context = @audio else return
+  context = @open_context else return
   loop {
     await output.wait_for_interruption(context)
     session.silence()
@@ -68,18 +71,18 @@ task silence_when_interrupted {
 }
 
 task play_aloud {
-  run while @audio is not none and not @has_no_sound
+  run while @open_context is not none
 
-  context = @audio else return
+  context = @open_context else return
   var (node, rig) = await sound.keep(context, () => Rig(audible_rate), Rig.fill, channels: 2) else {
-    @has_no_sound = true
+    @device = :missing
     return
   }
 
   fader = Fader(context, node)
-  @has_loaded = true
+  @device = :loaded(context)
   loop {
-    await until session.is_on
+    await until power.is_on
     fader.fade_to(1.0, 0.001)
     await keep_in_touch(edit rig)
 
@@ -92,22 +95,22 @@ task play_aloud {
 
 // Returns at the next silence. This waits on a timer, since frames stop when the tab is hidden.
 fn keep_in_touch(edit rig: Kept<Rig>) {
-  silences = session.silences
-  while session.silences == silences {
+  spell = power.this_spell()
+  while not spell.is_over() {
     orders = session.collect_orders()
     reading = await rig.run((edit it) => {
       it.follow(orders.controls, orders.strikes)
       it.reading()
     })
 
-    if session.silences != silences { return }
+    if spell.is_over() { return }
     session.hear(reading)
     await sleep(exchange_interval)
   }
 }
 
 task play_silently {
-  run while @has_no_sound and session.is_on
+  run while @has_no_sound and power.is_on
 
   var rig = Rig(silent_rate), last_frame = await Window.next_frame()
   loop {

@@ -5,17 +5,21 @@ import ./guitar_picture { GuitarPicture }
 import ./hands { Handle }
 import ./hanging { rail_end, rail_start }
 import ./player
+import ./power
 import ./reading { OvertoneReading }
 import ./room_picture { Amplifier, Fan, Room }
 import ./scene
 import ./session
+import ./settings
+import ./strap
+import ./striking
 import ./tape { Tape }
 import ./waves
 
 const speaker_y = 322.0
 const most_notes_drawn = 3
 
-live guitar = scene.place(session.pose, session.hanging.hook_now)
+live guitar = scene.place(strap.pose, strap.hanging.hook_now)
 live chord = session.reading.chord()
 live loudness = @chord.sum(overtone => overtone.level).tanh()
 
@@ -38,30 +42,30 @@ pub view Stage() {
         <Sound overtone={overtone}/>
       }
       <Amplifier
-        is_on={session.is_on}
-        gain={session.gain}
-        volume={session.volume}
+        is_on={power.is_on}
+        gain={settings.gain}
+        volume={settings.volume}
         loudness={@loudness}
       />
       <Lead/>
-      <Fan spin={session.hanging.fan_seconds}/>
+      <Fan spin={strap.hanging.fan_seconds}/>
       <TurningRing/>
       <Draggable handle={:body} class="guitar" transform={@guitar.transform()}>
         <ellipse class="grip" cy="-20" rx="62" ry="100"/>
         <GuitarPicture
-          yaw={scene.yaw(session.pose)}
+          yaw={scene.yaw(strap.pose)}
           reading={session.reading}
-          setup={session.setup}
+          setup={settings.setup}
           bend={session.bend}
         />
-        if session.is_playing { <circle class="knock" key={session.taps} r="60"/> }
+        if power.is_playing { <circle class="knock" key={striking.taps} r="60"/> }
       </Draggable>
       <Rail/>
       <Ruler/>
     </svg>
     <Tape/>
     <div class="caption">
-      if session.is_on { <NowPlaying/> } else { <Welcome/> }
+      if power.is_on { <NowPlaying/> } else { <Welcome/> }
     </div>
   </section>
 }
@@ -81,7 +85,7 @@ view Welcome() {
 }
 
 view NowPlaying() {
-  if not session.is_playing {
+  if power.is_loading {
     <p class="howl is-quiet"><b>"Wait"</b> " The sound is loading."</p>
   } else if session.howl is some(howl) {
     <p class="howl" style.--hue={howl.note.hue()}>
@@ -133,7 +137,7 @@ view Lead() {
 
 // The bead on the ring shows which way the guitar's strings are facing.
 view TurningRing() {
-  live angle = session.pose.degrees.to_radians()
+  live angle = strap.pose.degrees.to_radians()
 
   <Draggable handle={:ring} class="ring" transform="translate({@guitar.x} 392)">
     <ellipse class="grip" rx="96" ry="34"/>
@@ -144,10 +148,10 @@ view TurningRing() {
 }
 
 view Ruler() {
-  live milliseconds = 1000.0 * session.pose.distance / speed_of_sound
+  live milliseconds = 1000.0 * strap.pose.distance / speed_of_sound
 
   <text class="ruler" x="150" y="446">
-    "{session.pose.distance.to_fixed(2)} m, so {@milliseconds.to_fixed(1)} ms late"
+    "{strap.pose.distance.to_fixed(2)} m, so {@milliseconds.to_fixed(1)} ms late"
   </text>
 }
 
@@ -159,7 +163,7 @@ view Rail() {
   <Draggable
     handle={:hook}
     class="hook"
-    transform="translate({scene.x_of(session.hanging.hook_now)} {scene.rail_y})"
+    transform="translate({scene.x_of(strap.hanging.hook_now)} {scene.rail_y})"
   >
     <circle class="grip" r="46"/>
     <rect x="-22" y="-11" width="44" height="22" rx="8"/>

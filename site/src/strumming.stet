@@ -2,7 +2,8 @@
 import ./fingers
 import ./pitch { StringIndex, string_count }
 import ./pointers { Point }
-import ./session
+import ./power { Spell }
+import ./striking
 import ./stroke { Row, Stroke }
 
 const gap = 60ms
@@ -10,21 +11,21 @@ const gap = 60ms
 pub action strum() {
   restart if running
 
-  claim never uses session.strike except [session.pluck]
-  claim before session.pluck(string) { string == 5 - session.pluck.calls.size }
+  claim never uses striking.strike except [striking.pluck]
+  claim before striking.pluck(string) { string == 5 - striking.pluck.calls.size }
 
-  if not session.is_playing { return }
-  (silences, start) = (session.silences, Clock.monotonic())
+  if not power.is_playing { return }
+  (spell, start) = (power.this_spell(), Clock.monotonic())
   for turn in 0..string_count {
     // Each turn is timed from the start, so that a busy page's delays don't add up.
     if turn > 0 { await sleep(start + gap * turn - Clock.monotonic()) }
-    if session.silences != silences { return }
-    session.pluck(string_count - 1 - turn)
+    if spell.is_over() { return }
+    striking.pluck(string_count - 1 - turn)
   }
 }
 
 // A pointer that's down on the strings.
-data Pick { stroke: Stroke, landed: Point, silences: Int }
+data Pick { stroke: Stroke, landed: Point, spell: Spell }
 
 // These are by the pointer's id.
 var picks = Map<Int, Pick>()
@@ -39,25 +40,25 @@ fn row_of(string: StringIndex, event: PointerEvent) -> Row {
 }
 
 pub fn press(string: StringIndex, event: PointerEvent) {
-  if event.button != 0 or not session.is_playing { return }
+  if event.button != 0 or not power.is_playing { return }
 
   // A browser may give a string a press that's just over its edge.
   stroke = Stroke(row_of(string, event).clamp(0, string_count - 1))
-  @picks[event.id] = Pick { stroke, landed: Point.of_pointer(event), silences: session.silences }
+  @picks[event.id] = Pick { stroke, landed: Point.of_pointer(event), spell: power.this_spell() }
 }
 
 pub fn drag(string: StringIndex, event: PointerEvent) {
   // It plucks just the strings that the stroke passed, in that order.
-  claim before session.pluck(plucked) {
-    last Stroke.move_to returned passed and passed.get(session.pluck.calls.size) == plucked
+  claim before striking.pluck(plucked) {
+    last Stroke.move_to returned passed and passed.get(striking.pluck.calls.size) == plucked
   }
 
-  claim every Stroke.move_to(_, _) returned passed { session.pluck.calls.size == passed.size }
+  claim every Stroke.move_to(_, _) returned passed { striking.pluck.calls.size == passed.size }
 
   edit pick = @picks.get(event.id) else return
-  if pick.silences != session.silences { return }
+  if pick.spell.is_over() { return }
   was_strum = pick.stroke.is_strum
-  for passed in pick.stroke.move_to(row_of(string, event)) { session.pluck(passed) }
+  for passed in pick.stroke.move_to(row_of(string, event)) { striking.pluck(passed) }
   if event.touch and pick.stroke.is_strum and not was_strum { fingers.call_off(pick.landed) }
 }
 
@@ -71,7 +72,7 @@ pub fn cancel(event: PointerEvent) { _ = @picks.swap_remove(event.id) }
 
 // A key's click has no count, and nor has the one that fingers.stet makes.
 pub fn click(string: StringIndex, event: PointerEvent) {
-  if event.click_count == 0 or not @is_click_spent { session.pluck(string) }
+  if event.click_count == 0 or not @is_click_spent { striking.pluck(string) }
 }
 
 // A button that's let go in another window is never reported.

@@ -1,33 +1,37 @@
 // Bits of tape on the floor, each of which takes the guitar to where its note howls.
+import ./power
 import ./scene
 import ./session
+import ./settings
+import ./strap
+import ./striking
 import ./sweet_spots { SweetSpot, sweet_spots }
 
 // These change far less often than the rest of the hanging, which changes in every frame.
-live turn = session.hanging.turn
-live parked_at = if session.hanging.is_fan_on { none } else { some(session.hanging.hook) }
+live turn = strap.hanging.turn
+live parked_at = if strap.hanging.is_fan_on { none } else { some(strap.hanging.hook) }
 
-live spots = sweet_spots(session.setup, session.muted, session.gain, @turn)
+live spots = sweet_spots(settings.setup, settings.muted, settings.gain, @turn)
 
 const travel_time = 900ms
 
 action hold_note(spot: SweetSpot) {
   restart if running
 
-  silences = session.silences
-  session.park(spot.hook)
-  await until not session.hanging.is_held()
+  spell = power.this_spell()
+  strap.park(spot.hook)
+  await until not strap.hanging.is_held()
   await sleep(travel_time)
-  has_arrived = @parked_at == spot.hook and session.hanging.is_steadied
-  if not has_arrived or session.hanging.is_held() or session.silences != silences { return }
+  has_arrived = @parked_at == spot.hook and strap.hanging.is_steadied
+  if not has_arrived or strap.hanging.is_held() or spell.is_over() { return }
 
   // A howl that began elsewhere can hang on against a better one, so that's stopped by hand.
-  if session.howl?.unbent != spot.note { session.strike_afresh() }
+  if session.howl?.unbent != spot.note { striking.strike_afresh() }
 }
 
 pub view Tape() {
   // No tape strikes a guitar that's being held, since that function requires it.
-  claim never uses session.strike except [session.strike_afresh]
+  claim never uses striking.strike except [striking.strike_afresh]
 
   <div class="tape" role="group" aria-label="Notes to hold">
     for i, spot in @spots key i { <Mark spot={spot}/> }

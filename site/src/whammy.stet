@@ -2,7 +2,9 @@
 import ./bar { Way }
 import ./keys
 import ./pitch { Bend, highest_bend, lowest_bend }
+import ./power
 import ./session
+import ./striking
 
 // The scale has a cell for each whole semitone, whose middle is that bend.
 const cells = highest_bend - lowest_bend + 1.0
@@ -40,11 +42,11 @@ fn signed(semitones: F64, places: Int) -> Text {
 
 pub view Whammy() {
   // Nothing that's done to the bar taps the guitar or plucks a string.
-  claim never uses session.strike
+  claim never uses striking.strike
 
   live shown = "{signed(session.bend, 1)} semitones"
 
-  <div class="whammy" class.is-dead={not session.is_on}>
+  <div class="whammy" class.is-dead={not power.is_on}>
     <span aria-hidden="true">"Bar"</span>
     <div
       class="scale"
@@ -52,7 +54,7 @@ pub view Whammy() {
       tabindex="0"
       aria-label="Whammy bar"
       aria-keyshortcuts="Z X"
-      aria-disabled={not session.is_on}
+      aria-disabled={not power.is_on}
       aria-valuemin={lowest_bend}
       aria-valuemax={highest_bend}
       aria-valuenow={session.bend.round_to(1)}
