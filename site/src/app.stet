@@ -1,5 +1,6 @@
 // An electric guitar that hangs in front of its amplifier, and howls.
 import icons { Icon }
+import ./bending
 import ./board { Board }
 import ./fingers
 import ./keys
@@ -27,18 +28,19 @@ claim before Rig.follow(_, controls, strikes) {
 claim never uses Overtone.displace except [Rig.follow]
 claim never uses Overtone.advance except [Rig.fill]
 
-// Only the session starts and stops the sound, since it has more to do at each.
+// Only the session starts and stops the sound, so that no part of either is done by itself.
 claim never uses power.start_playing except [session.start_playing]
 claim never uses power.switch_off except [session.silence]
-
-// No strike is lost on its way to the rig, except to a silence.
-claim never uses striking.collect except [session.collect_orders]
 claim never uses striking.forget except [session.silence]
+claim never uses bending.reset except [session.silence]
+
+// Nothing else takes the strikes that are waiting for the rig.
+claim never uses striking.collect except [session.collect_orders]
 
 view Page() {
   <main
     on.keydown={keys.press(event)}
-    on.keyup={keys.release(event)}
+    on.keyup={bending.release_key(event)}
     on.touchstart={fingers.begin(event.handle)}
     on.pointercancel={fingers.give_up()}
     on.touchend={fingers.end(event.handle)}

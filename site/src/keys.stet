@@ -1,6 +1,7 @@
 // The keyboard's shortcuts, and the guide that lists them.
 import widgets/shortcuts { Command }
 import ./bar { Way }
+import ./bending
 import ./pitch { StringIndex }
 import ./player
 import ./power
@@ -61,19 +62,8 @@ pub fn press(event: KeyEvent) {
     :slide(meters) => strap.slide_to(strap.hanging.hook + meters)
     :turn(degrees) => strap.turn_to(strap.hanging.turn + degrees)
     :mute(string) => settings.toggle_mute(string)
-    :bar(way) => session.press_bar_key(name_of(event), way)
+    :bar(way) => bending.press_key(event, way)
   }
-}
-
-pub fn release(event: KeyEvent) {
-  // A Mac doesn't report the keys that are let go while Command is down.
-  if event.key == "Meta" { session.release_bar_keys() }
-  session.release_bar_key(name_of(event))
-}
-
-// What a key types may change while it's held, as when Shift goes down.
-pub fn name_of(event: KeyEvent) -> Text {
-  if event.code.is_empty() { event.key.lower_ascii() } else { event.code }
 }
 
 // This isn't a dialog, which would stand between the player and the Silence button.

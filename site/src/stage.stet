@@ -1,6 +1,8 @@
 // The picture of the room, where the guitar hangs and its sound crosses to it.
 import icons { Icon }
 import ./air { speed_of_sound }
+import ./animation
+import ./bending
 import ./guitar_picture { GuitarPicture }
 import ./hands { Handle }
 import ./hanging { rail_end, rail_start }
@@ -56,7 +58,7 @@ pub view Stage() {
           yaw={scene.yaw(strap.pose)}
           reading={session.reading}
           setup={settings.setup}
-          bend={session.bend}
+          bend={bending.bend}
         />
         if power.is_playing { <circle class="knock" key={striking.taps} r="60"/> }
       </Draggable>
@@ -105,7 +107,7 @@ view Sound(overtone: OvertoneReading) {
   live wavelength = speed_of_sound / overtone.hertz * scene.units_per_meter
   live rise = @guitar.y - speaker_y
   live run = @guitar.x - scene.speaker_x
-  live path = waves.ripple(@run, @wavelength, 46.0 * @strength, session.seconds * 1.2)
+  live path = waves.ripple(@run, @wavelength, 46.0 * @strength, animation.seconds * 1.2)
 
   <g class="sound" style.--hue={overtone.note.hue()} opacity={@strength}>
     <radialGradient id="glow-{overtone.note.number}">

@@ -1,25 +1,9 @@
 // The whammy bar's control. It's a slider that springs back, which the browser's own can't do.
 import ./bar { Way }
-import ./keys
-import ./pitch { Bend, highest_bend, lowest_bend }
+import ./bending { cells, share_of }
+import ./pitch { highest_bend, lowest_bend }
 import ./power
-import ./session
 import ./striking
-
-// The scale has a cell for each whole semitone, whose middle is that bend.
-const cells = highest_bend - lowest_bend + 1.0
-
-// Half of the handle's width, in pixels.
-const handle_reach = 18.0
-
-fn share_of(bend: Bend) -> F64 { (bend - lowest_bend + 0.5) / cells }
-fn semitones_at(event: PointerEvent) -> F64 { event.x / event.width * cells - 0.5 + lowest_bend }
-
-fn grab(event: PointerEvent) {
-  if event.button != 0 { return }
-  is_on_handle = (event.x - share_of(session.bend) * event.width).abs() <= handle_reach
-  session.grab_bar(event.id, semitones_at(event), is_on_handle)
-}
 
 // While it has the focus, the arrows do as Z and X do.
 fn press(event: KeyEvent) {
@@ -31,7 +15,7 @@ fn press(event: KeyEvent) {
   }
 
   event.prevent_default()
-  if not event.repeat { session.press_bar_key(keys.name_of(event), way) }
+  bending.press_key(event, way)
 }
 
 fn signed(semitones: F64, places: Int) -> Text {
@@ -44,7 +28,7 @@ pub view Whammy() {
   // Nothing that's done to the bar taps the guitar or plucks a string.
   claim never uses striking.strike
 
-  live shown = "{signed(session.bend, 1)} semitones"
+  live shown = "{signed(bending.bend, 1)} semitones"
 
   <div class="whammy" class.is-dead={not power.is_on}>
     <span aria-hidden="true">"Bar"</span>
@@ -57,13 +41,13 @@ pub view Whammy() {
       aria-disabled={not power.is_on}
       aria-valuemin={lowest_bend}
       aria-valuemax={highest_bend}
-      aria-valuenow={session.bend.round_to(1)}
+      aria-valuenow={bending.bend.round_to(1)}
       aria-valuetext={@shown}
-      on.pointerdown={grab(event)}
-      on.pointermove={session.drag_bar(event.id, semitones_at(event))}
-      on.pointerup={session.release_bar(event.id)}
-      on.pointercancel={session.drop_bar(event.id)}
-      on.lostpointercapture={session.release_bar(event.id)}
+      on.pointerdown={bending.grab(event)}
+      on.pointermove={bending.drag(event)}
+      on.pointerup={bending.release(event)}
+      on.pointercancel={bending.cancel(event)}
+      on.lostpointercapture={bending.release(event)}
       // No menu opens here, though asking for one lets go of the bar's keys, as it does anywhere.
       on.contextmenu={event.prevent_default()}
       on.keydown={press(event)}
@@ -71,7 +55,7 @@ pub view Whammy() {
       for cell in 0..cells.to_int_clamped() {
         <small>{signed(lowest_bend + F64(cell), 0)}</small>
       }
-      <div class="handle" style.--across={share_of(session.bend)}></div>
+      <div class="handle" style.--across={share_of(bending.bend)}></div>
     </div>
     <span class="bend" aria-hidden="true">{@shown}</span>
   </div>
