@@ -38,6 +38,10 @@ fn Sway.stop_at(edit self, low: F64, high: F64) {
 // Where a hand is holding the guitar, and where that was in the last frame.
 data Hand { at: Distance, before: Distance }
 
+// A tape parks the guitar, and that's on until a drag or a shove calls it off. If a hand is holding
+// the guitar, the parking waits for it to let go.
+type Parking = off | waiting_for_hand | on
+
 pub type Hanging {
   // Where the player has put the hook and turned the strap. The guitar glides there.
   pub hook: Hook = 1.15,
@@ -48,8 +52,7 @@ pub type Hanging {
   swing: Sway = Sway {},
   twist: Sway = Sway {},
   hand: Hand? = none,
-  // It has been parked, and not dragged or shoved since.
-  pub readonly is_steadied: Bool = false,
+  parking: Parking = :off,
   pub readonly fan_seconds: F64 = 0.0,
 }
   // A held guitar is at the hand, and its strap isn't stretched, so it has nowhere to snap to.
@@ -57,6 +60,8 @@ pub type Hanging {
     (@hook_now + @swing.offset - hand.at).abs() <= rounding
       and @swing.offset.abs() <= reach + rounding
   }
+  // A parking waits just as long as a hand is holding it.
+  claim @parking == :off or (@parking == :waiting_for_hand) == (@hand is not none)
   // Only a hand takes hold of it or lets it go.
   claim every method except [hold, let_go] { @hand?.at == old @hand?.at }
 
@@ -67,10 +72,14 @@ pub fn Hanging.new() -> Hanging { Hanging {} }
 pub fn Hanging.is_held(self) -> Bool { @hand is not none }
 
 // It has been sent somewhere since the hand that's holding it last moved.
-pub fn Hanging.is_held_back(self) -> Bool { @is_held() and (@is_steadied or @hook != @hook_now) }
+pub fn Hanging.is_held_back(self) -> Bool {
+  @parking == :waiting_for_hand or (@is_held() and @hook != @hook_now)
+}
 
-// It was parked while it was held, and sets off when it's let go.
-fn Hanging.is_waiting_to_park(self) -> Bool { @is_held() and @is_steadied }
+// Whether a parking is on, and neither another place for the hook nor the fan has overruled it.
+pub fn Hanging.is_parking_at(self, hook: Hook) -> Bool {
+  @parking == :on and @hook == hook and not @is_fan_on
+}
 
 pub fn Hanging.pose(self) -> Pose {
   Pose {
@@ -84,14 +93,14 @@ pub fn Hanging.advance(edit self, seconds: F64, has_power: Bool) {
   require 0.0 < seconds <= 0.1
 
   glide = 1.0 - (-9.0 * seconds).exp()
-  if not @is_waiting_to_park() { @hook_now += (@hook - @hook_now) * glide }
+  if @parking != :waiting_for_hand { @hook_now += (@hook - @hook_now) * glide }
   @turn_now += (@turn - @turn_now) * glide
 
   is_blowing = @is_fan_on and has_power
   if is_blowing { @fan_seconds += seconds }
   (push, spin) = if is_blowing { draft(@fan_seconds) } else { (0.0, 0.0) }
-  is_calm = @is_steadied and not is_blowing
-  @twist.advance(seconds, if is_calm { steadied } else { twisting }, spin)
+  is_steadied = @parking != :off and not is_blowing
+  @twist.advance(seconds, if is_steadied { steadied } else { twisting }, spin)
 
   if @hand is some(hand) {
     // The swing remembers the hand's speed, so that the guitar can be thrown.
@@ -99,7 +108,7 @@ pub fn Hanging.advance(edit self, seconds: F64, has_power: Bool) {
     @hand = Hand { ..hand, before: hand.at }
     (@hook_now, @swing.offset) = strap_to(hand.at, @hook_now)
   } else {
-    @swing.advance(seconds, if is_calm { steadied } else { swinging }, push)
+    @swing.advance(seconds, if is_steadied { steadied } else { swinging }, push)
     @swing.stop_at(max(-reach, nearest - @hook_now), reach)
   }
 }
@@ -120,12 +129,14 @@ pub fn Hanging.hold(edit self, distance: F64) {
 
   claim @hand?.at == distance.clamp(nearest, farthest) and @is_held()
 
-  if @is_waiting_to_park() { @hook = @hook_now }
   hand = distance.clamp(nearest, farthest)
   @hand = Hand { at: hand, before: @hand?.before else @pose().distance }
-  (@hook, @swing.offset) = strap_to(hand, @hook)
-  @hook_now = @hook
-  @is_steadied = false
+
+  // A parking that was still waiting is forgotten, so the hook doesn't go where that sent it.
+  wanted = if @parking == :waiting_for_hand { @hook_now } else { @hook }
+  @parking = :off
+  (hook, offset) = strap_to(hand, wanted)
+  (@hook, @hook_now, @swing.offset) = (hook, hook, offset)
 }
 
 // The nearest that a hand lets the hook be to where it's wanted, and the hand's offset from there.
@@ -142,12 +153,13 @@ pub fn Hanging.let_go(edit self) {
   claim if old @hand is some(hand) { (@pose().distance - hand.at).abs() <= rounding }
 
   if @hand.take() is none { return }
+  if @parking == :waiting_for_hand { @parking = :on }
   @swing.speed = @swing.speed.clamp(-fastest_throw, fastest_throw)
 }
 
 // Gives it a shove, the way that it's already going.
 pub fn Hanging.shove(edit self) {
-  @is_steadied = false
+  @parking = :off
   @swing.speed = if @swing.speed < 0.0 { -0.42 } else { 0.42 }
   @twist.speed = if @twist.speed < 0.0 { -25.0 } else { 25.0 }
 }
@@ -156,5 +168,5 @@ pub fn Hanging.shove(edit self) {
 pub fn Hanging.park(edit self, hook: Hook) {
   @hook = hook
   @is_fan_on = false
-  @is_steadied = true
+  @parking = if @is_held() { :waiting_for_hand } else { :on }
 }

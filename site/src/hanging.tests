@@ -152,3 +152,21 @@ test "parked while it's held, it then travels just as if it had been parked as i
   late.park(hook)
   expect watch(edit early, 2) == watch(edit late, 2)
 }
+
+fn is_parking_after(moves: [Move]) -> Bool {
+  var hanging = at_80_centimeters()
+  handle(edit hanging, moves)
+  hanging.is_parking_at(rail_start)
+}
+
+test is_parking_after {
+  [:park(true)]                                 => true
+  [:hold(90), :park(true)]                      => false
+  [:hold(90), :park(true), :frame(40), :let_go] => true
+  [:hold(90), :park(true), :hold(95), :let_go]  => false
+  [:hold(90), :park(true), :shove, :let_go]     => false
+  [:park(true), :hold(60), :let_go]             => false
+  [:park(true), :shove]                         => false
+  [:park(true), :fan]                           => false
+  [:park(true), :park(false)]                   => false
+}

@@ -7,12 +7,15 @@ import ./strap
 import ./striking
 import ./sweet_spots { SweetSpot, sweet_spots }
 
-// These change far less often than the rest of the hanging, which changes in every frame.
+// This changes far less often than the rest of the hanging, which changes in every frame.
 live turn = strap.hanging.turn
-live parked_at = if strap.hanging.is_fan_on { none } else { some(strap.hanging.hook) }
 
 live spots = sweet_spots(settings.setup, settings.muted, settings.gain, @turn)
 
+// A tape is lit while the hook is set to it and the fan is off, wherever the guitar has got to.
+live lit_hook = if strap.hanging.is_fan_on { none } else { some(strap.hanging.hook) }
+
+// The guitar is taken to have arrived after this long, without looking at where it is.
 const travel_time = 900ms
 
 action hold_note(spot: SweetSpot) {
@@ -22,8 +25,7 @@ action hold_note(spot: SweetSpot) {
   strap.park(spot.hook)
   await until not strap.hanging.is_held()
   await sleep(travel_time)
-  has_arrived = @parked_at == spot.hook and strap.hanging.is_steadied
-  if not has_arrived or strap.hanging.is_held() or spell.is_over() { return }
+  if spell.is_over() or not strap.hanging.is_parking_at(spot.hook) { return }
 
   // A howl that began elsewhere can hang on against a better one, so that's stopped by hand.
   if session.howl?.unbent != spot.note { striking.strike_afresh() }
@@ -42,7 +44,7 @@ view Mark(spot: SweetSpot) {
   <button
     class="plain mark"
     aria-label="Hold {spot.note.name()} at {spot.hook.to_fixed(2)} m"
-    aria-current={if @parked_at == spot.hook { "true" } else { "false" }}
+    aria-current={if @lit_hook == spot.hook { "true" } else { "false" }}
     style.--hue={spot.note.hue()}
     style.--across={scene.x_of(spot.hook) / scene.width}
     on.click={hold_note(spot)}
