@@ -1,10 +1,11 @@
 // Listens for clicks, at the rate that the page plays at.
 import ./air { Pose }
 import ./amp { Gain }
+import ./controls { Controls }
 import ./guitar { Strike }
 import ./hanging { Degrees, Hanging, Hook }
 import ./pitch { Bend, Fret, StringIndex, Tuning }
-import ./rig { Controls, Rig }
+import ./rig { Rig }
 import ./rig_helpers { at, peak }
 import ./setup { Pickup, Setup }
 import ./speakers { Volume }

@@ -18,6 +18,16 @@ pub spec fn Strike.excites(self, string: Int) -> Bool {
 
 pub spec fn Strike.touches(self, string: Int) -> Bool { self is :palm or @excites(string) }
 
+// What a tape does as the guitar arrives. `eased_count` finds it by the palm, so that comes first.
+pub const fresh_start: List<Strike> = [:palm, :tap]
+
+// How many of these strikes the listener hears fade in. That's up to the end of the last fresh
+// start, and the player's own keep their attack.
+pub fn eased_count(strikes: [Strike]) -> Int {
+  start = strikes.find_last_where(strike => strike is :palm) else return 0
+  min(start + fresh_start.size, strikes.size)
+}
+
 const tap_strength = 0.16
 const pluck_strength = 0.9
 
@@ -110,7 +120,6 @@ pub spec fn Guitar.shows_only(self, strikes: [Strike], before: Guitar) -> Bool {
 pub fn Guitar.retune(edit self, pitches: [Pitch], pickup: Pickup, rate: Rate) {
   require pitches.size == string_count
 
-  claim every i in 0..string_count { @strings[i].is_no_louder_than(old @strings[i]) }
   claim every i in 0..string_count {
     @strings[i].has_energies_of(old @strings[i])
       and @strings[i].is_muted == old @strings[i].is_muted

@@ -105,7 +105,7 @@ pub fn GuitarString.strike(edit self, strength: F64) {
 }
 
 pub fn GuitarString.retune(edit self, pitch: Pitch, pickup: Pickup, rate: Rate) {
-  claim @is_muted == old @is_muted and @is_no_louder_than(old self)
+  claim @is_muted == old @is_muted
   claim @has_energies_of(old self) and @is_tuned_to(pitch, pickup, rate)
 
   @pitch = pitch

@@ -2,9 +2,10 @@
 import browser
 import sound
 import worker { Kept }
+import ./controls { Controls }
 import ./output { Fader }
 import ./power
-import ./rig { Controls, Rig }
+import ./rig { Rig }
 import ./session
 
 // This is a port so that a test can play a browser that has no sound.

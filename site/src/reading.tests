@@ -1,5 +1,6 @@
+import ./controls { Controls }
 import ./guitar { Strike }
-import ./rig { Controls, Rig }
+import ./rig { Rig }
 import ./rig_helpers { at, play, rate, read_after, tapped }
 
 fn activities(reading: Reading) -> Text {

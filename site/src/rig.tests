@@ -1,5 +1,8 @@
-import ./air { Distance }
+import ./air { Distance, Pose }
+import ./amp { Gain }
 import ./rig_helpers { at, peak, play, rate, strongest_hertz, tapped }
+import ./seams { Seams }
+import ./speakers { Volume }
 
 // What's heard three seconds after a tap, by when the tap itself has died away.
 fn settled(controls: Controls) -> List<F64> {

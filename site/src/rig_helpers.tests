@@ -1,8 +1,9 @@
 // Helpers for the tests that play a rig.
 import math { tau }
 import ./air { Distance, Pose }
+import ./controls { Controls }
 import ./reading { Reading }
-import ./rig { Controls, Rig }
+import ./rig { Rig }
 
 pub const rate = 12000
 

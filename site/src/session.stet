@@ -1,10 +1,10 @@
 // Joins the rest of the state to the rig: its orders, what it was last heard to do, and silence.
 import ./bending
+import ./controls { Controls }
 import ./guitar { Strike }
 import ./pitch { string_count }
 import ./power
 import ./reading { Reading }
-import ./rig { Controls }
 import ./settings
 import ./strap
 import ./striking

@@ -1,7 +1,7 @@
 // What the player has chosen on the guitar and the amplifier. A silence leaves all of it as it is.
 import ./amp { Gain }
+import ./controls { Controls }
 import ./pitch { Fret, StringIndex, Tuning }
-import ./rig { Controls }
 import ./setup { Pickup, Setup }
 import ./speakers { Volume }
 

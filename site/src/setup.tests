@@ -1,4 +1,4 @@
-import ./rig { Controls }
+import ./controls { Controls }
 import ./rig_helpers { at, play, tapped }
 import ./sweet_spots { sweet_spots }
 

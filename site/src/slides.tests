@@ -1,6 +1,7 @@
+import ./controls { Controls }
 import ./pitch { Fret, StringIndex }
 import ./reading { Reading }
-import ./rig { Controls, Rig }
+import ./rig { Rig }
 import ./rig_helpers { at, howl_after, play, rate, read_after, strongest_hertz, tapped }
 
 test "a howl slides to a new fret with no new strike, and a muted string that's fretted stays still" {

@@ -1,5 +1,5 @@
 // The taps and plucks that the player has made, which wait here until the rig collects them.
-import ./guitar { Strike }
+import ./guitar { Strike, fresh_start }
 import ./pitch { StringIndex }
 import ./power
 import ./settings
@@ -31,8 +31,7 @@ pub fn pluck(string: StringIndex) {
 pub fn strike_afresh() {
   proved require not strap.hanging.is_held()
 
-  strike(:palm)
-  strike(:tap)
+  for part in fresh_start { strike(part) }
 }
 
 // Each strike is given out once.

@@ -1,5 +1,5 @@
+import ./controls { Controls }
 import ./pitch { Tuning }
-import ./rig { Controls, Rig }
 import ./rig_helpers { at, howl_after, play, tapped }
 import ./setup { Pickup }
 
