@@ -7,6 +7,14 @@ import ./player { Audio }
 
 with test_tabs, Audio = NoAudio {}
 
+test "README.md's first howl works as it's shown" {
+  tab = switched_on()
+  wait(each(0s, 3s))
+  tab.click(marks(tab).first_where(mark => mark.starts_with("Hold A4")) else panic("there's an A4"))
+  wait(2s)
+  expect caption(tab) == "A4 440 Hz" and tab.attribute("Fan", "aria-pressed") == "false"
+}
+
 test "a mark stops the fan and the swinging, and holds its note" {
   tab = switched_on()
   tab.click("Swing")
